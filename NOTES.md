@@ -1,0 +1,13 @@
+# Notes
+
+## Open questions about the spec
+- **Does "oldest first" drop a request that wasn't in the way?** Here it does. After "same brand", "cheaper" and a "pricier" that clashes only with "cheaper", both earlier requests go, since "cheaper" can't go before an older one. Keeping "same brand" would honor more, but would drop a newer request ahead of an older one.
+- **Which are "the remaining items"?** Here they're the items, other than the current one, that satisfy every request still standing. So taking an offer never costs a request, and there are no offers once the requests leave only the current item.
+
+## Rules that must always hold
+1. The item that I'm moved to satisfies what I just asked for.
+2. If any other item satisfies it, I'm moved. If none does, my item and my requests stay as they were, and I'm told why.
+3. My earlier requests are dropped oldest first, and only while no other item satisfies them all along with the latest. I'm told of each one, and the new item satisfies the rest.
+4. No item that satisfies the same requests is more like the one I was looking at.
+5. An offer's count is exactly how many of the remaining items make that trade-off, and is never zero.
+6. When I take an offer, I get what it said, and lose none of my requests.
