@@ -1,0 +1,70 @@
+// A catalog: its attributes, and items that are known to fit them.
+import ./attribute { Attribute, Value }
+
+// An item has one value for each of the catalog's attributes, in the same order.
+pub data Item { id: Text, values: List<Value> }
+
+// A catalog never changes, and its copies share their items.
+pub type Catalog {
+  attributes: List<Attribute>,
+  items: Frozen<List<Item>>,
+  positions: Frozen<Map<Text, Size>>,
+}
+
+pub type CatalogError =
+  | repeated_attribute(Text)
+  | repeated_word(Text)
+  | repeated_item(Text)
+  | wrong_value_count(Text)
+  | wrong_kind(item: Text, attribute: Text)
+
+CatalogError is Shown {
+  fn text(self) -> Text {
+    match self {
+      :repeated_attribute(name) => "two attributes are named \"{name}\""
+      :repeated_word(word) => "\"{word}\" is the word for two different changes"
+      :repeated_item(id) => "two items have the id \"{id}\""
+      :wrong_value_count(id) => "\"{id}\" doesn't have exactly one value for each attribute"
+      :wrong_kind(id, name) => "\"{id}\" has the wrong kind of value for {name}"
+    }
+  }
+}
+
+pub fn Catalog.new(take attributes: List<Attribute>, take items: List<Item>) -> Catalog
+    fails CatalogError {
+  check_names(attributes)
+
+  var positions = Map<Text, Size>()
+  for position, item in items {
+    if positions.has(item.id) { fail CatalogError.repeated_item(item.id) }
+    check_values(item, attributes)
+    positions[item.id] = position
+  }
+
+  Catalog { attributes, items: Frozen.of(items), positions: Frozen.of(positions) }
+}
+
+// A repeated name or word would leave a request, or the wording of an offer, with two meanings.
+fn check_names(attributes: [Attribute]) {
+  var names = Set<Text>(), words = Set<Text>()
+  for attribute in attributes {
+    if not names.add(attribute.name) { fail CatalogError.repeated_attribute(attribute.name) }
+    if attribute.kind is :number(scale) {
+      for word in [scale.lower_word, scale.higher_word] {
+        if not words.add(word) { fail CatalogError.repeated_word(word) }
+      }
+    }
+  }
+}
+
+fn check_values(item: Item, attributes: [Attribute]) {
+  if item.values.size != attributes.size { fail CatalogError.wrong_value_count(item.id) }
+  for column, attribute in attributes {
+    if not attribute.can_hold(item.values[column]) {
+      fail CatalogError.wrong_kind(item.id, attribute.name)
+    }
+  }
+}
+
+// Returns where an item was in the list that the catalog was made from.
+pub fn Catalog.position(self, id: Str) -> Size? { try @positions.value.get(id) }
