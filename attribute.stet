@@ -7,6 +7,9 @@ pub type Weight = Amount where it >= 0
 
 pub type Value = number(Amount) | label(Text) | unknown
 
+// An item has one value for each of the catalog's attributes, in the same order.
+pub data Item { id: Text, values: List<Value> }
+
 // Which way a buyer would like a number to go, all else being equal.
 pub type Better = lower | higher | neither
 
@@ -48,3 +51,6 @@ internal fn Attribute.can_hold(self, value: Value) -> Bool {
     :unknown => true
   }
 }
+
+// Returns how far `to` is above `from`, in an Amount's smallest units. That may not fit in an Int.
+internal fn rise(from: Amount, to: Amount) -> i128 { i128(to.units) - from.units }

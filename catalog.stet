@@ -1,14 +1,13 @@
 // A catalog: its attributes, and items that are known to fit them.
-import ./attribute { Attribute, Value }
-
-// An item has one value for each of the catalog's attributes, in the same order.
-pub data Item { id: Text, values: List<Value> }
+import ./attribute { Attribute, Item }
+import ./ruler { Ruler }
 
 // A catalog never changes, and its copies share their items.
 pub type Catalog {
-  attributes: List<Attribute>,
-  items: Frozen<List<Item>>,
+  pub readonly attributes: List<Attribute>,
+  pub readonly items: Frozen<List<Item>>,
   positions: Frozen<Map<Text, Size>>,
+  ruler: Ruler,
 }
 
 pub type CatalogError =
@@ -41,7 +40,8 @@ pub fn Catalog.new(take attributes: List<Attribute>, take items: List<Item>) -> 
     positions[item.id] = position
   }
 
-  Catalog { attributes, items: Frozen.of(items), positions: Frozen.of(positions) }
+  ruler = Ruler.new(attributes, items)
+  Catalog { attributes, items: Frozen.of(items), positions: Frozen.of(positions), ruler }
 }
 
 // A repeated name or word would leave a request, or the wording of an offer, with two meanings.
@@ -68,3 +68,6 @@ fn check_values(item: Item, attributes: [Attribute]) {
 
 // Returns where an item was in the list that the catalog was made from.
 pub fn Catalog.position(self, id: Str) -> Size? { try @positions.value.get(id) }
+
+// How unlike the items at two positions are, from 0 to a trillion.
+pub fn Catalog.distance(self, a: Size, b: Size) -> Int { @ruler.distance(@items[a], @items[b]) }

@@ -1,3 +1,5 @@
+import ./attribute { Value }
+
 const price = Attribute.number("price", "cheaper", "pricier")
 const brand = Attribute.choice("brand")
 

@@ -9,6 +9,7 @@ import ./catalog
 pub type Amount = attribute.Amount
 pub type Attribute = attribute.Attribute
 pub type Better = attribute.Better
+pub type Item = attribute.Item
 pub type Kind = attribute.Kind
 pub type Margin = attribute.Margin
 pub type Scale = attribute.Scale
@@ -17,4 +18,3 @@ pub type Weight = attribute.Weight
 
 pub type Catalog = catalog.Catalog
 pub type CatalogError = catalog.CatalogError
-pub type Item = catalog.Item
