@@ -1,5 +1,5 @@
 // A catalog: its attributes, and items that are known to fit them.
-import ./attribute { Attribute, Item }
+import ./attribute { Attribute, Item, Value }
 import ./ruler { Ruler }
 
 // A catalog never changes, and its copies share their items.
@@ -71,3 +71,12 @@ pub fn Catalog.position(self, id: Str) -> Size? { try @positions.value.get(id) }
 
 // How unlike the items at two positions are, from 0 to a trillion.
 pub fn Catalog.distance(self, a: Size, b: Size) -> Int { @ruler.distance(@items[a], @items[b]) }
+
+// Returns where an attribute's value is among each item's values.
+pub fn Catalog.column(self, name: Str) -> Size? {
+  @attributes.find_where(attribute => attribute.name == name)
+}
+
+internal fn Catalog.value(self, position: Size, column: Size) -> read Value {
+  @items[position].values[column]
+}

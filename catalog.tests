@@ -1,5 +1,3 @@
-import ./attribute { Value }
-
 const price = Attribute.number("price", "cheaper", "pricier")
 const brand = Attribute.choice("brand")
 

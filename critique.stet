@@ -5,6 +5,7 @@ pub module
 
 import ./attribute
 import ./catalog
+import ./change
 
 pub type Amount = attribute.Amount
 pub type Attribute = attribute.Attribute
@@ -18,3 +19,5 @@ pub type Weight = attribute.Weight
 
 pub type Catalog = catalog.Catalog
 pub type CatalogError = catalog.CatalogError
+
+pub type Change = change.Change

@@ -1,0 +1,58 @@
+// The ways that one item can differ from another, and which items differ in a given way.
+import ./attribute { Attribute, Value, rise }
+import ./catalog { Catalog }
+
+// Each case names an attribute. `lower` and `higher` are for numbers. `to` is for a choice, and
+// gives the label that's wanted, as in `:to("brand", "Acme")`.
+pub type Change = lower(Text) | higher(Text) | same(Text) | different(Text) | to(Text, Text)
+
+pub fn Change.attribute(self) -> Str {
+  match self {
+    :lower(name) | :higher(name) | :same(name) | :different(name) | :to(name, _) => name
+  }
+}
+
+// Whether going from one of an attribute's values to another makes this change. Nothing can be said
+// of an unknown value, so it's neither the same as another nor different.
+internal fn Change.is_made(self, attribute: Attribute, from: Value, to: Value) -> Bool {
+  match self {
+    :lower(_) => is_rise(attribute, to, from)
+    :higher(_) => is_rise(attribute, from, to)
+    :same(_) => from is not :unknown and to is not :unknown and not differ(attribute, from, to)
+    :different(_) => differ(attribute, from, to)
+    :to(_, wanted) => to is :label(label) and label == wanted
+  }
+}
+
+fn is_rise(attribute: Attribute, from: Value, to: Value) -> Bool {
+  attribute.kind is :number(scale)
+    and from is :number(low)
+    and to is :number(high)
+    and low < high
+    and rise(low, high) >= scale.min_change.units
+}
+
+fn differ(attribute: Attribute, a: Value, b: Value) -> Bool {
+  if a is :label(one) and b is :label(other) { return one != other }
+  is_rise(attribute, a, b) or is_rise(attribute, b, a)
+}
+
+internal fn makes_in(catalog: Catalog, column: Size, change: Change, from: Size, to: Size) -> Bool {
+  change.is_made(catalog.attributes[column], catalog.value(from, column), catalog.value(to, column))
+}
+
+// Returns the candidates that make every one of the changes from the item at `from`.
+internal fn narrow(
+  catalog: Catalog,
+  candidates: [Size],
+  changes: [Change],
+  from: Size,
+) -> List<Size> {
+  var left = copy candidates
+  for change in changes {
+    column = catalog.column(change.attribute()) else return []
+    left.retain(to => makes_in(catalog, column, change, from, to))
+  }
+
+  left
+}
