@@ -1,0 +1,57 @@
+// Turns changes into a buyer's words, and words into changes.
+import ./attribute { Attribute, Scale }
+import ./catalog { Catalog }
+import ./change { Change }
+
+// How a buyer would feel about a change, going by its attribute's `better`.
+internal type Appeal = gain | loss | neutral
+
+internal fn appeal(catalog: Catalog, change: Change) -> Appeal {
+  match (change, scale_of(catalog, change)?.better else :neither) {
+    (:lower(_), :lower) | (:higher(_), :higher) => :gain
+    (:lower(_), :higher) | (:higher(_), :lower) => :loss
+    else => :neutral
+  }
+}
+
+fn scale_of(catalog: Catalog, change: Change) -> read Scale? {
+  column = try catalog.column(change.attribute())
+  if catalog.attributes[column].kind is :number(scale) { scale } else { none }
+}
+
+// Words a bundle with its losses last, as in "cheaper and smaller but slower".
+internal fn describe(catalog: Catalog, changes: [Change]) -> Text {
+  var wanted = List<Text>(), losses = List<Text>()
+  for change in changes {
+    edit side = if appeal(catalog, change) == :loss { losses } else { wanted }
+    side.push(word_for(catalog, change))
+  }
+
+  [wanted, losses].filter_map(words => listed(words)).join(" but ")
+}
+
+fn word_for(catalog: Catalog, change: Change) -> Text {
+  match change {
+    :lower(_) => scale_of(catalog, change)?.lower_word else panic("only a number is lowered")
+    :higher(_) => scale_of(catalog, change)?.higher_word else panic("only a number is raised")
+    :same(name) => "same {name}"
+    :different(name) => "different {name}"
+    :to(name, label) => "{name} {label}"
+  }
+}
+
+fn listed(words: [Text]) -> Text? {
+  last = try words.last()
+  if words.size == 1 { last } else { "{words[..words.size - 1].join(", ")} and {last}" }
+}
+
+// Returns the change that one of the attributes' own words stands for.
+internal fn change_for(attributes: [Attribute], word: Str) -> Change? {
+  for attribute in attributes {
+    :number(scale) = attribute.kind else continue
+    if word == scale.lower_word { return :lower(attribute.name) }
+    if word == scale.higher_word { return :higher(attribute.name) }
+  }
+
+  none
+}

@@ -1,0 +1,25 @@
+import ./laptops
+
+fn worded(changes: [Change]) -> Text { describe(laptops.catalog(), changes) }
+
+test "losses come last, after a but" {
+  expect worded([:lower("speed"), :lower("price"), :lower("weight")])
+    == "cheaper and lighter but slower"
+  expect worded([:higher("price"), :higher("speed"), :higher("weight")])
+    == "faster but pricier and heavier"
+}
+
+test "a bundle with only one side has no but" {
+  expect worded([:lower("price")]) == "cheaper"
+  expect worded([:higher("price"), :lower("speed")]) == "pricier and slower"
+  expect worded([:lower("price"), :same("weight"), :to("brand", "Bolt")])
+    == "cheaper, same weight and brand Bolt"
+  expect worded([:different("price")]) == "different price"
+}
+
+test "an attribute's words stand for its changes" {
+  attributes = laptops.catalog().attributes
+  expect change_for(attributes, "lighter") == :lower("weight")
+  expect change_for(attributes, "faster") == :higher("speed")
+  expect change_for(attributes, "brand") is none
+}
