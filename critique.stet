@@ -6,6 +6,8 @@ pub module
 import ./attribute
 import ./catalog
 import ./change
+import ./request
+import ./session
 
 pub type Amount = attribute.Amount
 pub type Attribute = attribute.Attribute
@@ -21,3 +23,10 @@ pub type Catalog = catalog.Catalog
 pub type CatalogError = catalog.CatalogError
 
 pub type Change = change.Change
+pub type Explanation = request.Explanation
+pub type Reason = request.Reason
+pub type Request = request.Request
+pub type RequestError = request.RequestError
+
+pub type Session = session.Session
+pub type Step = session.Step

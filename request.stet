@@ -1,0 +1,80 @@
+// What a buyer asks for, and the reasons that it may be refused or go unmet.
+import ./catalog { Catalog }
+import ./change { Change, narrow }
+import ./wording { describe }
+
+// A request is measured from the item that the buyer was looking at, for as long as it stands. So
+// "cheaper" at a $900 item goes on meaning "under $900". `from` is that item's position.
+pub data Request { changes: List<Change>, from: Size, text: Text }
+
+Request is Shown {
+  fn text(self) -> Text { @text }
+}
+
+// These are the caller's mistakes. A request that no item satisfies isn't one.
+pub type RequestError =
+  | no_changes
+  | unknown_item(Text)
+  | unknown_word(Text)
+  | unknown_attribute(Text)
+  | not_a_number(Text)
+  | not_a_choice(Text)
+
+RequestError is Shown {
+  fn text(self) -> Text {
+    match self {
+      :no_changes => "a request needs at least one change"
+      :unknown_item(id) => "no item has the id \"{id}\""
+      :unknown_word(word) => "\"{word}\" isn't one of the catalog's words"
+      :unknown_attribute(name) => "no attribute is named \"{name}\""
+      :not_a_number(name) => "{name} isn't a number, so it can't be lower or higher"
+      :not_a_choice(name) => "{name} isn't a choice, so it has no labels"
+    }
+  }
+}
+
+internal fn Request.new(catalog: Catalog, changes: [Change], from: Size) -> Request
+    fails RequestError {
+  if changes.is_empty() { fail :no_changes }
+  for change in changes {
+    name = change.attribute()
+    column = catalog.column(name) else fail :unknown_attribute(name)
+    is_choice = catalog.attributes[column].kind is :choice
+    if is_choice and change is :lower(_) | :higher(_) { fail :not_a_number(name) }
+    if not is_choice and change is :to(_, _) { fail :not_a_choice(name) }
+  }
+
+  Request { changes, from, text: "{describe(catalog, changes)} (from {catalog.items[from].id})" }
+}
+
+// Why the current item stayed.
+pub type Reason =
+  | unknown_value(Change)  // The current item has no value to measure this change from.
+  | no_item(Change)        // No other item makes this change, even by itself.
+  | not_together           // Each change is made by some other item, but none makes them all.
+
+pub data Explanation { reason: Reason, text: Text }
+
+Explanation is Shown {
+  fn text(self) -> Text { @text }
+}
+
+// Explains a request that none of the other items satisfies.
+internal fn Request.explain(self, catalog: Catalog, others: [Size]) -> Explanation {
+  unmet = @changes.first_where(change => narrow(catalog, others, [change], @from).is_empty())
+  change = unmet else {
+    text = "no other item fits all of \"{describe(catalog, @changes)}\" at once"
+    return Explanation { reason: :not_together, text }
+  }
+
+  column = catalog.column(change.attribute()) else panic("a request's attributes were checked")
+  if change is not :to(_, _) and catalog.value(@from, column) is :unknown {
+    text = "{catalog.items[@from].id} has no known {change.attribute()} to compare with"
+    return Explanation { reason: :unknown_value(change), text }
+  }
+
+  Explanation {
+    reason: :no_item(change),
+    text: "no other item fits \"{describe(catalog, [change])}\"",
+  }
+}

@@ -1,0 +1,61 @@
+// One buyer's walk through a catalog.
+import ./attribute { Item }
+import ./catalog { Catalog }
+import ./change { Change, narrow }
+import ./request { Explanation, Request, RequestError }
+import ./wording { change_for }
+
+// Copying a session doesn't copy the catalog's items, so keep a copy to undo a step.
+pub type Session {
+  pub readonly catalog: Catalog,
+  // Where the current item is in the catalog.
+  pub readonly position: Size,
+  // The requests that still stand, oldest first.
+  pub readonly requests: List<Request>,
+}
+
+pub data Step {
+  item: Item,
+  // This is there exactly when the item stayed, because no other satisfies the request.
+  explanation: Explanation?,
+}
+
+pub fn Session.new(take catalog: Catalog, id: Str) -> Session fails RequestError {
+  position = catalog.position(id) else fail :unknown_item(id)
+  Session { catalog, position, requests: [] }
+}
+
+pub fn Session.item(self) -> read Item { @catalog.items[@position] }
+
+// Asks for one change by its word, such as "cheaper".
+pub fn Session.say(edit self, word: Str) -> Step fails RequestError {
+  change = change_for(@catalog.attributes, word) else fail :unknown_word(word)
+  @ask([change])
+}
+
+// Moves to the most similar item that makes all of these changes.
+pub fn Session.ask(edit self, changes: [Change]) -> Step fails RequestError {
+  latest = Request.new(@catalog, changes, @position)
+  candidates = narrow(@catalog, @others(), changes, @position)
+  if candidates.is_empty() {
+    return Step { item: @item(), explanation: latest.explain(@catalog, @others()) }
+  }
+
+  @position = nearest(@catalog, candidates, @position)
+  @requests.push(latest)
+  Step { item: @item(), explanation: none }
+}
+
+// Returns the position of every item but the current one.
+fn Session.others(self) -> List<Size> {
+  List
+    .filled_by(@catalog.items.size, position => Size(position))
+    .filter(other => other != @position)
+}
+
+// Of candidates that are equally near, this returns the first.
+fn nearest(catalog: Catalog, candidates: [Size], from: Size) -> Size {
+  require not candidates.is_empty()
+
+  candidates.min_by(to => catalog.distance(from, to)) else panic("there's a candidate")
+}

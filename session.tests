@@ -1,0 +1,71 @@
+import ./attribute { Amount, Attribute }
+import ./laptops
+
+fn at(id: Str) -> Session { Session.new(laptops.catalog(), id) }
+
+test "a request moves to the most similar item that satisfies it" {
+  var session = at("Pro")
+  step = session.say("cheaper")
+  expect step.item.id == "Plus" and step.explanation is none
+  expect session.item().id == "Plus"
+  expect session.requests.map(request => "{request}") == ["cheaper (from Pro)"]
+}
+
+test "a request may bundle several changes" {
+  var session = at("Pro")
+  expect session.ask([:lower("price"), :different("brand")]).item.id == "Work"
+}
+
+test "asking for what the item already has finds another like it" {
+  var session = at("Work")
+  expect session.ask([:to("brand", "Bolt")]).item.id == "Go"
+}
+
+test "of items that are equally similar, the first in the catalog wins" {
+  items = [5, 7, 3, 7].map(n => Amount.units(n))
+  catalog = Catalog.new(
+    [Attribute.number("size", "smaller", "bigger")],
+    List.filled_by(4, i => Item { id: "{i}", values: [:number(items[i])] }),
+  )
+
+  var session = Session.new(catalog, "0")
+  expect session.ask([:different("size")]).item.id == "1"
+}
+
+fn explanation_at(id: Str, changes: [Change]) -> Explanation {
+  var session = at(id)
+  step = session.ask(changes)
+  expect step.item.id == id and session.item().id == id and session.requests.is_empty()
+  step.explanation else panic("the step has no explanation")
+}
+
+test "when no item makes a change, the item stays and the change is named" {
+  why = explanation_at("Go", [:higher("speed"), :lower("price")])
+  expect why.reason == :no_item(:lower("price"))
+  expect "{why}" == `no other item fits "cheaper"`
+  expect explanation_at("Mystery", [:to("brand", "Zed")]).reason == :no_item(:to("brand", "Zed"))
+}
+
+test "changes that are only possible apart are explained as that" {
+  why = explanation_at("Plus", [:lower("price"), :higher("speed")])
+  expect why.reason == :not_together
+  expect "{why}" == `no other item fits all of "cheaper and faster" at once`
+}
+
+test "an unknown value is explained as that" {
+  why = explanation_at("Mystery", [:lower("price")])
+  expect why.reason == :unknown_value(:lower("price"))
+  expect "{why}" == "Mystery has no known price to compare with"
+}
+
+test "a caller's mistake is refused, and changes nothing" {
+  expect at("Nope") fails :unknown_item("Nope")
+
+  var session = at("Pro")
+  expect session.say("shinier") fails :unknown_word("shinier")
+  expect session.ask([]) fails :no_changes
+  expect session.ask([:lower("price"), :same("color")]) fails :unknown_attribute("color")
+  expect session.ask([:higher("brand")]) fails :not_a_number("brand")
+  expect session.ask([:to("price", "low")]) fails :not_a_choice("price")
+  expect session.item().id == "Pro" and session.requests.is_empty()
+}
