@@ -17,7 +17,9 @@ pub type Session {
 pub data Step {
   item: Item,
   // This is there exactly when the item stayed, because no other satisfies the request.
-  explanation: Explanation?,
+  explanation: Explanation? = none,
+  // The earlier requests that this step gave up, oldest first.
+  dropped: List<Request> = [],
 }
 
 pub fn Session.new(take catalog: Catalog, id: Str) -> Session fails RequestError {
@@ -33,7 +35,8 @@ pub fn Session.say(edit self, word: Str) -> Step fails RequestError {
   @ask([change])
 }
 
-// Moves to the most similar item that makes all of these changes.
+// Moves to the most similar item that makes all of these changes, and that honors the earlier
+// requests. While no item does, the oldest of those is dropped.
 pub fn Session.ask(edit self, changes: [Change]) -> Step fails RequestError {
   latest = Request.new(@catalog, changes, @position)
   candidates = narrow(@catalog, @others(), changes, @position)
@@ -41,9 +44,25 @@ pub fn Session.ask(edit self, changes: [Change]) -> Step fails RequestError {
     return Step { item: @item(), explanation: latest.explain(@catalog, @others()) }
   }
 
-  @position = nearest(@catalog, candidates, @position)
+  (drop_count, honoring) = honor_newest(@catalog, candidates, @requests)
+  dropped = copy @requests[..drop_count]
+  @position = nearest(@catalog, honoring, @position)
+  @requests.remove_range(0, drop_count)
   @requests.push(latest)
-  Step { item: @item(), explanation: none }
+  Step { item: @item(), dropped }
+}
+
+// Returns how many of the oldest requests have to go before a candidate satisfies the rest, and the
+// candidates that then do. Working back from the newest finds both in one pass.
+fn honor_newest(catalog: Catalog, candidates: [Size], requests: [Request]) -> (Size, List<Size>) {
+  var honoring = copy candidates
+  for at, request in reverse requests {
+    narrowed = narrow(catalog, honoring, request.changes, request.from)
+    if narrowed.is_empty() { return (at + 1, honoring) }
+    honoring = narrowed
+  }
+
+  (0, honoring)
 }
 
 // Returns the position of every item but the current one.

@@ -69,3 +69,50 @@ test "a caller's mistake is refused, and changes nothing" {
   expect session.ask([:to("price", "low")]) fails :not_a_choice("price")
   expect session.item().id == "Pro" and session.requests.is_empty()
 }
+
+fn texts(requests: [Request]) -> List<Text> { requests.map(request => "{request}") }
+
+test "an earlier request is honored, though a nearer item would break it" {
+  var fresh = at("Plus")
+  expect fresh.say("pricier").item.id == "Pro"
+
+  var session = at("Pro")
+  expect session.say("cheaper").item.id == "Plus"
+  step = session.say("pricier")
+  expect step.item.id == "Air" and step.dropped.is_empty()
+}
+
+test "only as many of the oldest requests are dropped as have to be" {
+  var session = at("Pro")
+  expect session.say("cheaper").item.id == "Plus"
+  expect session.say("lighter").item.id == "Air"
+  step = session.say("pricier")
+  expect step.item.id == "Feather"
+  expect texts(step.dropped) == ["cheaper (from Pro)"]
+  expect texts(session.requests) == ["lighter (from Plus)", "pricier (from Air)"]
+}
+
+test "a request that's in the way takes the older ones with it" {
+  var session = at("Air")
+  expect session.ask([:to("brand", "Acme")]).item.id == "Plus"
+  expect session.say("pricier").item.id == "Pro"
+  expect session.say("cheaper").item.id == "Air"
+  step = session.say("cheaper")
+  expect step.item.id == "Plus"
+  expect texts(step.dropped) == ["brand Acme (from Air)", "pricier (from Plus)"]
+}
+
+test "a request that can't be met drops nothing, and isn't remembered" {
+  var session = at("Work")
+  expect session.say("cheaper").item.id == "Go"
+  step = session.say("cheaper")
+  expect step.explanation is not none and step.dropped.is_empty()
+  expect texts(session.requests) == ["cheaper (from Work)"]
+}
+
+test "a copy of a session goes its own way" {
+  var session = at("Pro")
+  before = session
+  _ = session.say("cheaper")
+  expect before.item().id == "Pro" and before.requests.is_empty()
+}
