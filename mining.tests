@@ -1,0 +1,27 @@
+fn feature(appeal: Appeal, makers: [Size]) -> Feature {
+  Feature { appeal, makers: BitSet.of(makers) }
+}
+
+test "a third change is added when most of a pair's items make it" {
+  pair = [feature(:gain, [0, 1, 2, 3]), feature(:loss, [0, 1, 2, 3])]
+  expect choose_bundles(pair[..] + [feature(:neutral, [0, 1, 2])], 1) == [[0, 1, 2]]
+  expect choose_bundles(pair[..] + [feature(:neutral, [0, 1])], 1) == [[0, 1]]
+}
+
+test "a bundle that only repeats an earlier one is passed over for a rarer one" {
+  common = [feature(:gain, [0, 1, 2]), feature(:gain, [0, 1, 2]), feature(:loss, [0, 1, 2])]
+  rare = [feature(:gain, [3]), feature(:loss, [3])]
+  expect choose_bundles(common[..] + rare, 9) == [[0, 1, 2], [3, 4]]
+}
+
+test "a trade-off comes before a commoner bundle that has no catch" {
+  gains = [feature(:gain, [0, 1, 2]), feature(:gain, [0, 1, 2])]
+  expect choose_bundles(gains[..] + [feature(:gain, [3]), feature(:loss, [3])], 9)
+    == [[2, 3], [0, 1]]
+}
+
+test "a lone change, pure losses, and changes that no one item makes aren't bundles" {
+  expect choose_bundles([feature(:gain, [0])], 9).is_empty()
+  expect choose_bundles([feature(:loss, [0]), feature(:loss, [0])], 9).is_empty()
+  expect choose_bundles([feature(:gain, [0]), feature(:loss, [1])], 9).is_empty()
+}
