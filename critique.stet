@@ -6,6 +6,7 @@ pub module
 import ./attribute
 import ./catalog
 import ./change
+import ./offer
 import ./request
 import ./session
 
@@ -28,5 +29,6 @@ pub type Reason = request.Reason
 pub type Request = request.Request
 pub type RequestError = request.RequestError
 
+pub type Offer = offer.Offer
 pub type Session = session.Session
 pub type Step = session.Step

@@ -2,6 +2,7 @@
 import ./attribute { Item }
 import ./catalog { Catalog }
 import ./change { Change, narrow }
+import ./offer { Offer, offers_among }
 import ./request { Explanation, Request, RequestError }
 import ./wording { change_for }
 
@@ -12,6 +13,7 @@ pub type Session {
   pub readonly position: Size,
   // The requests that still stand, oldest first.
   pub readonly requests: List<Request>,
+  max_offers: Size,
 }
 
 pub data Step {
@@ -20,11 +22,13 @@ pub data Step {
   explanation: Explanation? = none,
   // The earlier requests that this step gave up, oldest first.
   dropped: List<Request> = [],
+  offers: List<Offer>,
 }
 
-pub fn Session.new(take catalog: Catalog, id: Str) -> Session fails RequestError {
+pub fn Session.new(take catalog: Catalog, id: Str, max_offers: Size = 3) -> Session
+    fails RequestError {
   position = catalog.position(id) else fail :unknown_item(id)
-  Session { catalog, position, requests: [] }
+  Session { catalog, position, requests: [], max_offers }
 }
 
 pub fn Session.item(self) -> read Item { @catalog.items[@position] }
@@ -41,7 +45,8 @@ pub fn Session.ask(edit self, changes: [Change]) -> Step fails RequestError {
   latest = Request.new(@catalog, changes, @position)
   candidates = narrow(@catalog, @others(), changes, @position)
   if candidates.is_empty() {
-    return Step { item: @item(), explanation: latest.explain(@catalog, @others()) }
+    explanation = latest.explain(@catalog, @others())
+    return Step { item: @item(), explanation, offers: @offers() }
   }
 
   (drop_count, honoring) = honor_newest(@catalog, candidates, @requests)
@@ -49,7 +54,23 @@ pub fn Session.ask(edit self, changes: [Change]) -> Step fails RequestError {
   @position = nearest(@catalog, honoring, @position)
   @requests.remove_range(0, drop_count)
   @requests.push(latest)
-  Step { item: @item(), dropped }
+  Step { item: @item(), dropped, offers: @offers() }
+}
+
+// Returns the trade-offs that the remaining items make. Each step includes these, so this is mainly
+// for the first item.
+pub fn Session.offers(self) -> List<Offer> {
+  offers_among(@catalog, @remaining(), @position, @max_offers)
+}
+
+// Returns the positions of the other items that satisfy every request that stands.
+pub fn Session.remaining(self) -> List<Size> {
+  var remaining = @others()
+  for request in @requests {
+    remaining = narrow(@catalog, remaining, request.changes, request.from)
+  }
+
+  remaining
 }
 
 // Returns how many of the oldest requests have to go before a candidate satisfies the rest, and the
