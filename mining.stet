@@ -2,7 +2,8 @@
 //
 // A bundle describes each of its changes, for each item that makes all of them. Bundles are chosen
 // one at a time, each being the one that describes the most that the ones before it didn't. Ranking
-// by count alone would only ever give pairs, and several that say nearly the same.
+// by count alone would only ever give pairs, and several that say nearly the same. No two bundles
+// have just the same items, since they'd look like a choice and lead to the same place.
 import bitset { BitSet }
 import ./wording { Appeal }
 
@@ -12,73 +13,79 @@ const max_bundle_size = 3
 // A change, and the items that make it.
 internal data Feature { appeal: Appeal, makers: BitSet }
 
+// `members` are positions in the list of features, and `makers` make all of them.
+type Bundle { members: List<Size>, makers: BitSet }
+
 // A trade-off has both a gain and a loss. Any other bundle, unless it's all losses, is a fallback.
 type Tier = trade_off | fallback
 
 // Returns bundles of two or three positions in `features`, each of which some item makes in full.
 // Fallbacks only come once no trade-off has anything to add, since they leave out the catch.
 internal fn choose_bundles(features: [Feature], limit: Size) -> List<List<Size>> {
-  var chosen = List<List<Size>>(), undescribed = features.map(feature => feature.makers)
+  var chosen = List<Bundle>(), undescribed = features.map(feature => feature.makers)
   for tier in Tier.all {
     while chosen.size < limit {
-      bundle = best_bundle(features, undescribed, tier) else break
-      var makers = copy features[bundle[0]].makers
-      for member in bundle[1..] { makers.retain_all(features[member].makers) }
-      for member in bundle { undescribed[member].remove_all(makers) }
+      bundle = Search { features, chosen, undescribed, tier }.run() else break
+      for member in bundle.members { undescribed[member].remove_all(bundle.makers) }
       chosen.push(bundle)
     }
   }
 
-  chosen
+  chosen.map(bundle => bundle.members)
 }
 
-// A depth-first search. `undescribed` has, for each feature, the makers that no bundle describes.
+// A depth-first search for the next bundle.
 type Search {
   features: [Feature],
+  chosen: [Bundle],
+  // For each feature, the makers for which no chosen bundle describes it.
   undescribed: [BitSet],
   tier: Tier,
-  bundle: List<Size> = [],
-  best: List<Size>? = none,
+  members: List<Size> = [],
+  best: Bundle? = none,
   best_score: Int = 0,
+  best_count: Int = 0,
 }
 
-// Of bundles that score the same, this returns the one with the earliest features.
-fn best_bundle(features: [Feature], undescribed: [BitSet], tier: Tier) -> List<Size>? {
-  var search = Search { features, undescribed, tier }
-  for first, feature in features {
-    search.bundle = [first]
-    search.extend(feature.makers)
+// Of bundles that score the same, this returns the commonest, and then the one that's tried first.
+fn Search.run(take self) -> Bundle? {
+  for first in 0..@features.size {
+    @members = [first]
+    @extend(copy @features[first].makers)
   }
 
-  search.best
+  @best
 }
 
 // Tries each way to add later features to the bundle, which `makers` all make.
 fn Search.extend(edit self, makers: BitSet) {
-  for next in @bundle[@bundle.size - 1] + 1..@features.size {
-    @bundle.push(next)
+  for next in @members[@members.size - 1] + 1..@features.size {
+    @members.push(next)
     @consider(makers)
-    _ = @bundle.pop()
+    _ = @members.pop()
   }
 }
 
 // `makers` are the items that make all of the bundle but its last feature.
 fn Search.consider(edit self, makers: BitSet) {
   is_eligible = @bundle_tier() == @tier
-  can_grow = @bundle.size < max_bundle_size
+  can_grow = @members.size < max_bundle_size
   if not is_eligible and not can_grow { return }
 
   // Adding a feature never adds a maker, so this bounds every bundle that starts this way.
-  last = @features[@bundle[@bundle.size - 1]]
-  if makers.count_shared(last.makers) * max_bundle_size <= @best_score { return }
+  last = @features[@members[@members.size - 1]]
+  count = makers.count_shared(last.makers)
+  if count == 0 or count * max_bundle_size < @best_score { return }
 
   var shared = copy makers
   shared.retain_all(last.makers)
   if is_eligible {
-    score = @bundle.sum(member => shared.count_shared(@undescribed[member]))
-    if score > @best_score {
-      @best = @bundle
+    score = @members.sum(member => shared.count_shared(@undescribed[member]))
+    is_better = score > 0 and (score, count) > (@best_score, @best_count)
+    if is_better and not @chosen.any(earlier => earlier.makers.key() == shared.key()) {
+      @best = Bundle { members: @members, makers: shared }
       @best_score = score
+      @best_count = count
     }
   }
 
@@ -86,9 +93,9 @@ fn Search.consider(edit self, makers: BitSet) {
 }
 
 fn Search.bundle_tier(self) -> Tier? {
-  losses = @bundle.count(member => @features[member].appeal == :loss)
-  if losses == @bundle.size { return none }
+  losses = @members.count(member => @features[member].appeal == :loss)
+  if losses == @members.size { return none }
 
-  has_gain = @bundle.any(member => @features[member].appeal == :gain)
+  has_gain = @members.any(member => @features[member].appeal == :gain)
   if has_gain and losses > 0 { :trade_off } else { :fallback }
 }

@@ -25,3 +25,14 @@ test "a lone change, pure losses, and changes that no one item makes aren't bund
   expect choose_bundles([feature(:loss, [0]), feature(:loss, [0])], 9).is_empty()
   expect choose_bundles([feature(:gain, [0]), feature(:loss, [1])], 9).is_empty()
 }
+
+test "the same items aren't offered twice in other words" {
+  features = [feature(:gain, [0]), feature(:loss, [0]), feature(:gain, [0]), feature(:loss, [0])]
+  expect choose_bundles(features, 9) == [[0, 1, 2]]
+}
+
+test "of bundles that describe as much, the commoner wins" {
+  triple = [feature(:gain, [0, 1]), feature(:loss, [0, 1]), feature(:loss, [0, 1])]
+  pair = [feature(:gain, [2, 3, 4]), feature(:loss, [2, 3, 4])]
+  expect choose_bundles(triple[..] + pair, 1) == [[3, 4]]
+}

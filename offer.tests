@@ -7,7 +7,7 @@ test "the first item's offers are mined from the whole catalog" {
   expect texts(Session.new(laptops.catalog(), "Pro").offers()) == [
     "cheaper but slower (4 items)",
     "lighter but slower (3 items)",
-    "cheaper and brand Bolt but heavier (1 item)",
+    "cheaper and brand Bolt but slower (2 items)",
   ]
 }
 
@@ -16,11 +16,8 @@ test "later offers count only the items that satisfy every request" {
   step = session.say("lighter")
   expect step.item.id == "Air"
   expect session.remaining() == [4, 5]
-  expect texts(step.offers) == [
-    "cheaper but heavier and slower (1 item)",
-    "lighter but pricier and slower (1 item)",
-    "cheaper and brand Bolt but heavier (1 item)",
-  ]
+  expect texts(step.offers)
+    == ["cheaper but heavier and slower (1 item)", "lighter but pricier and slower (1 item)"]
 }
 
 test "taking an offer drops nothing, and there are none once no item remains" {
