@@ -7,7 +7,7 @@ test "the first item's offers are mined from the whole catalog" {
   expect texts(Session.new(laptops.catalog(), "Pro").offers()) == [
     "cheaper but slower (4 items)",
     "lighter but slower (3 items)",
-    "cheaper and brand Bolt but slower (2 items)",
+    "cheaper but slower, with brand Bolt (2 items)",
   ]
 }
 

@@ -19,15 +19,24 @@ fn scale_of(catalog: Catalog, change: Change) -> read Scale? {
   if catalog.attributes[column].kind is :number(scale) { scale } else { none }
 }
 
-// Words a bundle with its losses last, as in "cheaper and smaller but slower".
+// Words a bundle with its losses after the other comparatives, and any changes that have no such
+// word at the end, as in "cheaper and smaller but slower, with brand Acme".
 internal fn describe(catalog: Catalog, changes: [Change]) -> Text {
-  var wanted = List<Text>(), losses = List<Text>()
+  var wanted = List<Text>(), losses = List<Text>(), details = List<Text>()
   for change in changes {
-    edit side = if appeal(catalog, change) == :loss { losses } else { wanted }
-    side.push(word_for(catalog, change))
+    word = word_for(catalog, change)
+    if appeal(catalog, change) == :loss {
+      losses.push(word)
+    } else if change is :lower(_) | :higher(_) {
+      wanted.push(word)
+    } else {
+      details.push(word)
+    }
   }
 
-  [wanted, losses].filter_map(words => listed(words)).join(" but ")
+  comparison = [wanted, losses].filter_map(words => listed(words)).join(" but ")
+  detail = listed(details) else return comparison
+  if comparison.is_empty() { detail } else { "{comparison}, with {detail}" }
 }
 
 fn word_for(catalog: Catalog, change: Change) -> Text {

@@ -12,8 +12,13 @@ test "losses come last, after a but" {
 test "a bundle with only one side has no but" {
   expect worded([:lower("price")]) == "cheaper"
   expect worded([:higher("price"), :lower("speed")]) == "pricier and slower"
+}
+
+test "a change that has no word of its own comes at the end" {
+  expect worded([:to("brand", "Bolt"), :lower("speed"), :lower("price")])
+    == "cheaper but slower, with brand Bolt"
   expect worded([:lower("price"), :same("weight"), :to("brand", "Bolt")])
-    == "cheaper, same weight and brand Bolt"
+    == "cheaper, with same weight and brand Bolt"
   expect worded([:different("price")]) == "different price"
 }
 
