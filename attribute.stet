@@ -7,6 +7,16 @@ pub type Weight = Amount where it >= 0
 
 pub type Value = number(Amount) | label(Text) | unknown
 
+Value is Shown {
+  fn text(self) -> Text {
+    match self {
+      :number(amount) => amount.text().without_trailing_zeros()
+      :label(label) => label
+      :unknown => "unknown"
+    }
+  }
+}
+
 // An item has one value for each of the catalog's attributes, in the same order.
 pub data Item { id: Text, values: List<Value> }
 
