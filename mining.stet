@@ -59,6 +59,7 @@ fn Search.run(take self) -> Bundle? {
 
 // Tries each way to add later features to the bundle, which `makers` all make.
 fn Search.extend(edit self, makers: BitSet) {
+  // allow(may-not-terminate): each level adds a member, and a bundle stops at max_bundle_size.
   for next in @members[@members.size - 1] + 1..@features.size {
     @members.push(next)
     @consider(makers)
