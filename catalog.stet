@@ -9,6 +9,12 @@ pub type Catalog {
   positions: Frozen<Map<Text, Size>>,
   ruler: Ruler,
 }
+  claim every item in @items { fits(item, @attributes) }
+
+spec fn fits(item: Item, attributes: [Attribute]) -> Bool {
+  item.values.size == attributes.size
+    and every column, attribute in attributes { attribute.can_hold(item.values[column]) }
+}
 
 pub type CatalogError =
   | repeated_attribute(Text)
@@ -58,6 +64,8 @@ fn check_names(attributes: [Attribute]) {
 }
 
 fn check_values(item: Item, attributes: [Attribute]) {
+  claim succeeds == fits(item, attributes)
+
   if item.values.size != attributes.size { fail CatalogError.wrong_value_count(item.id) }
   for column, attribute in attributes {
     if not attribute.can_hold(item.values[column]) {

@@ -1,6 +1,7 @@
 // The ways that one item can differ from another, and which items differ in a given way.
 import ./attribute { Attribute, Value, rise }
 import ./catalog { Catalog }
+import ./rules { is_change, makes, one_more_change, satisfies }
 
 // Each case names an attribute. `lower` and `higher` are for numbers. `to` is for a choice, and
 // gives the label that's wanted, as in `:to("brand", "Acme")`.
@@ -15,6 +16,10 @@ pub fn Change.attribute(self) -> Str {
 // Whether going from one of an attribute's values to another makes this change. Nothing can be said
 // of an unknown value, so it's neither the same as another nor different.
 internal fn Change.is_made(self, attribute: Attribute, from: Value, to: Value) -> Bool {
+  claim if attribute.can_hold(from) and attribute.can_hold(to) {
+    result == is_change(self, attribute, from, to)
+  }
+
   match self {
     :lower(_) => is_rise(attribute, to, from)
     :higher(_) => is_rise(attribute, from, to)
@@ -38,6 +43,10 @@ fn differ(attribute: Attribute, a: Value, b: Value) -> Bool {
 }
 
 internal fn makes_in(catalog: Catalog, column: Size, change: Change, from: Size, to: Size) -> Bool {
+  claim if catalog.column(change.attribute()) == column {
+    result == makes(catalog, change, from, to)
+  }
+
   change.is_made(catalog.attributes[column], catalog.value(from, column), catalog.value(to, column))
 }
 
@@ -48,10 +57,15 @@ internal fn narrow(
   changes: [Change],
   from: Size,
 ) -> List<Size> {
+  claim result == candidates.filter(to => satisfies(catalog, changes, from, to))
+
   var left = copy candidates
-  for change in changes {
+  for at, change in changes {
+    invariant left == candidates.filter(to => satisfies(catalog, changes[..at], from, to))
+
     column = catalog.column(change.attribute()) else return []
     left.retain(to => makes_in(catalog, column, change, from, to))
+    proof one_more_change(catalog, candidates, changes[..at], change, from)
   }
 
   left
