@@ -10,6 +10,9 @@ pub type Catalog {
   ruler: Ruler,
 }
   claim every item in @items { fits(item, @attributes) }
+  claim every id, position in @positions.value {
+    position < @items.size and @items[position].id == id
+  }
 
 spec fn fits(item: Item, attributes: [Attribute]) -> Bool {
   item.values.size == attributes.size

@@ -1,6 +1,7 @@
 // What a buyer asks for, and the reasons that it may be refused or go unmet.
 import ./catalog { Catalog }
 import ./change { Change, narrow }
+import ./rules { is_askable }
 import ./wording { describe }
 
 // A request is measured from the item that the buyer was looking at, for as long as it stands. So
@@ -35,6 +36,9 @@ RequestError is Shown {
 
 internal fn Request.new(catalog: Catalog, changes: [Change], from: Size) -> Request
     fails RequestError {
+  claim succeeds == is_askable(catalog, changes)
+  claim if succeeds { result.changes == changes and result.from == from }
+
   if changes.is_empty() { fail :no_changes }
   for change in changes {
     name = change.attribute()

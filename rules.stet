@@ -3,21 +3,57 @@
 import ./attribute { Attribute, Value }
 import ./catalog { Catalog }
 import ./change { Change }
+import ./request { Request }
 
 // Whether the item at `to` makes all of the changes from the item at `from`.
 internal spec fn satisfies(catalog: Catalog, changes: [Change], from: Int, to: Int) -> Bool {
   every change in changes { makes(catalog, change, from, to) }
 }
 
+// Whether an item satisfies all of the requests, each measured from where it was made.
+internal spec fn honors(catalog: Catalog, requests: [Request], position: Int) -> Bool {
+  every request in requests { satisfies(catalog, request.changes, request.from, position) }
+}
+
+// Whether the item at `to` is another item that satisfies a new request, made at `from`, and honors
+// the earlier ones.
+internal spec fn is_answer(
+  catalog: Catalog,
+  earlier: [Request],
+  changes: [Change],
+  from: Int,
+  to: Int,
+) -> Bool {
+  0 <= to < catalog.items.size
+    and to != from
+    and satisfies(catalog, changes, from, to)
+    and honors(catalog, earlier, to)
+}
+
 internal spec fn makes(catalog: Catalog, change: Change, from: Int, to: Int) -> Bool {
+  column = column_of(catalog, change) else return false
+  before = value_at(catalog, from, column)
+  after = value_at(catalog, to, column)
+  is_change(change, catalog.attributes[column], before, after)
+}
+
+// Whether there are changes, and each names an attribute of a kind that can change that way.
+internal spec fn is_askable(catalog: Catalog, changes: [Change]) -> Bool {
+  changes.size > 0 and every change in changes {
+    column_of(catalog, change) is some(column) and match change {
+      :lower(_) | :higher(_) => catalog.attributes[column].kind is :number(_)
+      :to(_, _) => catalog.attributes[column].kind is :choice
+      :same(_) | :different(_) => true
+    }
+  }
+}
+
+spec fn column_of(catalog: Catalog, change: Change) -> Int? {
   name = match change {
     :lower(n) | :higher(n) | :same(n) | :different(n) | :to(n, _) => n
   }
 
-  column = catalog.attributes.find_where(attribute => attribute.name == name) else return false
-  before = value_at(catalog, from, column)
-  after = value_at(catalog, to, column)
-  is_change(change, catalog.attributes[column], before, after)
+  catalog.attributes.find_where(attribute => attribute.name == name)
 }
 
 spec fn value_at(catalog: Catalog, position: Int, column: Int) -> Value {

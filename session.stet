@@ -4,6 +4,7 @@ import ./catalog { Catalog }
 import ./change { Change, narrow }
 import ./offer { Offer, offers_among }
 import ./request { Explanation, Request, RequestError }
+import ./rules { honors, is_answer, is_askable }
 import ./wording { change_for }
 
 // Copying a session doesn't copy the catalog's items, so keep a copy to undo a step.
@@ -15,6 +16,8 @@ pub type Session {
   pub readonly requests: List<Request>,
   max_offers: Size,
 }
+  claim @position < @catalog.items.size
+  claim honors(@catalog, @requests, @position)
 
 pub data Step {
   item: Item,
@@ -42,6 +45,47 @@ pub fn Session.say(edit self, word: Str) -> Step fails RequestError {
 // Moves to the most similar item that makes all of these changes, and that honors the earlier
 // requests. While no item does, the oldest of those is dropped.
 pub fn Session.ask(edit self, changes: [Change]) -> Step fails RequestError {
+  spec catalog = old @catalog
+  spec from = old @position
+  spec earlier = old @requests
+
+  claim succeeds == is_askable(catalog, changes)
+  claim identical(@catalog, catalog)
+  claim if succeeds { identical(result.item, catalog.items[@position]) }
+
+  // The item stays only when no other satisfies the request, and then nothing changes.
+  claim if fails { identical(self, old self) }
+  claim if succeeds and result.explanation is not none {
+    identical(self, old self)
+      and result.dropped.is_empty()
+      and every other in 0..catalog.items.size { not is_answer(catalog, [], changes, from, other) }
+  }
+
+  // Otherwise, the oldest requests are handed back, and the rest stand along with this one.
+  claim if succeeds and result.explanation is none {
+    @requests.last() is some(last)
+      and last.changes == changes
+      and last.from == from
+      and result.dropped + @requests[..@requests.size - 1] == earlier
+  }
+
+  // The new item satisfies those, and no item that does is nearer.
+  claim if succeeds and result.explanation is none {
+    is_answer(catalog, earlier[result.dropped.size..], changes, from, @position)
+      and every other in 0..catalog.items.size {
+        if is_answer(catalog, earlier[result.dropped.size..], changes, from, other) {
+          catalog.distance(from, @position) <= catalog.distance(from, other)
+        }
+      }
+  }
+
+  // With one fewer dropped, no item would have done.
+  claim if succeeds and not result.dropped.is_empty() {
+    every other in 0..catalog.items.size {
+      not is_answer(catalog, earlier[result.dropped.size - 1..], changes, from, other)
+    }
+  }
+
   latest = Request.new(@catalog, changes, @position)
   candidates = narrow(@catalog, @others(), changes, @position)
   if candidates.is_empty() {
@@ -76,8 +120,23 @@ pub fn Session.remaining(self) -> List<Size> {
 // Returns how many of the oldest requests have to go before a candidate satisfies the rest, and the
 // candidates that then do. Working back from the newest finds both in one pass.
 fn honor_newest(catalog: Catalog, candidates: [Size], requests: [Request]) -> (Size, List<Size>) {
+  require not candidates.is_empty()
+  claim result.0 <= requests.size and not result.1.is_empty()
+  claim every to: Size {
+    result.1.has(to) == (candidates.has(to) and honors(catalog, requests[result.0..], to))
+  }
+
+  claim if result.0 > 0 {
+    every to in candidates { not honors(catalog, requests[result.0 - 1..], to) }
+  }
+
   var honoring = copy candidates
   for at, request in reverse requests {
+    invariant not honoring.is_empty()
+    invariant every to: Size {
+      honoring.has(to) == (candidates.has(to) and honors(catalog, requests[at..], to))
+    }
+
     narrowed = narrow(catalog, honoring, request.changes, request.from)
     if narrowed.is_empty() { return (at + 1, honoring) }
     honoring = narrowed
@@ -88,6 +147,9 @@ fn honor_newest(catalog: Catalog, candidates: [Size], requests: [Request]) -> (S
 
 // Returns the position of every item but the current one.
 fn Session.others(self) -> List<Size> {
+  claim every other in result { other < @catalog.items.size and other != @position }
+  claim every other in 0..@catalog.items.size { other == @position or result.has(other) }
+
   List
     .filled_by(@catalog.items.size, position => Size(position))
     .filter(other => other != @position)
@@ -96,6 +158,10 @@ fn Session.others(self) -> List<Size> {
 // Of candidates that are equally near, this returns the first.
 fn nearest(catalog: Catalog, candidates: [Size], from: Size) -> Size {
   require not candidates.is_empty()
+  claim candidates.has(result)
+  claim every other in candidates {
+    catalog.distance(from, result) <= catalog.distance(from, other)
+  }
 
   candidates.min_by(to => catalog.distance(from, to)) else panic("there's a candidate")
 }
