@@ -3,6 +3,7 @@ import bitset { BitSet }
 import ./catalog { Catalog }
 import ./change { Change, makes_in, narrow }
 import ./mining { Feature, choose_bundles }
+import ./rules { satisfies }
 import ./wording { appeal, describe }
 
 // `count` is how many of the remaining items make all of the changes. To take an offer, ask for its
@@ -22,6 +23,11 @@ internal fn offers_among(
   from: Size,
   limit: Size,
 ) -> List<Offer> {
+  claim every offer in result {
+    offer.count > 0
+      and offer.count == remaining.count(to => satisfies(catalog, offer.changes, from, to))
+  }
+
   if limit == 0 { return [] }
 
   parts = possible_parts(catalog, remaining, from)
@@ -33,6 +39,9 @@ internal fn offers_among(
 
 // The miner only proposes changes. They're counted here by the same code that answers a request.
 fn offer_of(catalog: Catalog, changes: [Change], remaining: [Size], from: Size) -> Offer {
+  claim result.count > 0
+    and result.count == remaining.count(to => satisfies(catalog, result.changes, from, to))
+
   count = narrow(catalog, remaining, changes, from).size
   if count == 0 {
     panic("the miner only proposes bundles that some item makes")

@@ -3,6 +3,7 @@
 import ./attribute { Attribute, Value }
 import ./catalog { Catalog }
 import ./change { Change }
+import ./offer { Offer }
 import ./request { Request }
 
 // Whether the item at `to` makes all of the changes from the item at `from`.
@@ -28,6 +29,21 @@ internal spec fn is_answer(
     and to != from
     and satisfies(catalog, changes, from, to)
     and honors(catalog, earlier, to)
+}
+
+// Whether each offer's count is how many items would answer it with no request dropped, and
+// isn't 0.
+internal spec fn are_counted(
+  catalog: Catalog,
+  offers: [Offer],
+  requests: [Request],
+  from: Int,
+) -> Bool {
+  every offer in offers {
+    offer.count > 0
+      and offer.count == range_list(0, catalog.items.size)
+        .count(to => is_answer(catalog, requests, offer.changes, from, to))
+  }
 }
 
 internal spec fn makes(catalog: Catalog, change: Change, from: Int, to: Int) -> Bool {
@@ -96,4 +112,33 @@ internal proof fn one_more_change(
       .filter(to => satisfies(catalog, done, from, to))
       .filter(to => makes(catalog, change, from, to))
     == xs.filter(to => satisfies(catalog, done + [change], from, to))
+}
+
+// The same goes for requests.
+internal proof fn one_more_request(
+  catalog: Catalog,
+  xs: [Size],
+  done: [Request],
+  request: Request,
+) {
+  claim xs
+      .filter(to => honors(catalog, done, to))
+      .filter(to => satisfies(catalog, request.changes, request.from, to))
+    == xs.filter(to => honors(catalog, done + [request], to))
+}
+
+// Counting among the items that remain is counting the answers among them all.
+internal proof fn count_remaining(
+  catalog: Catalog,
+  xs: [Int],
+  requests: [Request],
+  changes: [Change],
+  from: Int,
+) {
+  require every x in xs { 0 <= x < catalog.items.size }
+  claim xs
+      .filter(to => to != from)
+      .filter(to => honors(catalog, requests, to))
+      .count(to => satisfies(catalog, changes, from, to))
+    == xs.count(to => is_answer(catalog, requests, changes, from, to))
 }

@@ -4,7 +4,7 @@ import ./catalog { Catalog }
 import ./change { Change, narrow }
 import ./offer { Offer, offers_among }
 import ./request { Explanation, Request, RequestError }
-import ./rules { honors, is_answer, is_askable }
+import ./rules { are_counted, count_remaining, honors, is_answer, is_askable, one_more_request }
 import ./wording { change_for }
 
 // Copying a session doesn't copy the catalog's items, so keep a copy to undo a step.
@@ -51,6 +51,7 @@ pub fn Session.ask(edit self, changes: [Change]) -> Step fails RequestError {
 
   claim succeeds == is_askable(catalog, changes)
   claim identical(@catalog, catalog)
+  claim if succeeds { are_counted(catalog, result.offers, @requests, @position) }
   claim if succeeds { identical(result.item, catalog.items[@position]) }
 
   // The item stays only when no other satisfies the request, and then nothing changes.
@@ -104,14 +105,37 @@ pub fn Session.ask(edit self, changes: [Change]) -> Step fails RequestError {
 // Returns the trade-offs that the remaining items make. Each step includes these, so this is mainly
 // for the first item.
 pub fn Session.offers(self) -> List<Offer> {
-  offers_among(@catalog, @remaining(), @position, @max_offers)
+  claim are_counted(@catalog, result, @requests, @position)
+
+  offers = offers_among(@catalog, @remaining(), @position, @max_offers)
+  prove are_counted(@catalog, offers, @requests, @position) by {
+    prove every offer in offers {
+      offer.count == range_list(0, @catalog.items.size)
+        .count(to => is_answer(@catalog, @requests, offer.changes, @position, to))
+    } by {
+      count_remaining(
+        @catalog,
+        range_list(0, @catalog.items.size),
+        @requests,
+        offer.changes,
+        @position,
+      )
+    }
+  }
+
+  offers
 }
 
 // Returns the positions of the other items that satisfy every request that stands.
 pub fn Session.remaining(self) -> List<Size> {
+  claim result == @others().filter(to => honors(@catalog, @requests, to))
+
   var remaining = @others()
-  for request in @requests {
+  for at, request in @requests {
+    invariant remaining == @others().filter(to => honors(@catalog, @requests[..at], to))
+
     remaining = narrow(@catalog, remaining, request.changes, request.from)
+    proof one_more_request(@catalog, @others(), @requests[..at], request)
   }
 
   remaining
@@ -147,6 +171,7 @@ fn honor_newest(catalog: Catalog, candidates: [Size], requests: [Request]) -> (S
 
 // Returns the position of every item but the current one.
 fn Session.others(self) -> List<Size> {
+  claim result == range_list(0, @catalog.items.size).filter(other => other != @position)
   claim every other in result { other < @catalog.items.size and other != @position }
   claim every other in 0..@catalog.items.size { other == @position or result.has(other) }
 
