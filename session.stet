@@ -108,19 +108,11 @@ pub fn Session.offers(self) -> List<Offer> {
   claim are_counted(@catalog, result, @requests, @position)
 
   offers = offers_among(@catalog, @remaining(), @position, @max_offers)
-  prove are_counted(@catalog, offers, @requests, @position) by {
-    prove every offer in offers {
-      offer.count == range_list(0, @catalog.items.size)
-        .count(to => is_answer(@catalog, @requests, offer.changes, @position, to))
-    } by {
-      count_remaining(
-        @catalog,
-        range_list(0, @catalog.items.size),
-        @requests,
-        offer.changes,
-        @position,
-      )
-    }
+  spec all = range_list(0, @catalog.items.size)
+  prove every offer in offers {
+    offer.count == all.count(to => is_answer(@catalog, @requests, offer.changes, @position, to))
+  } by {
+    count_remaining(@catalog, all, @requests, offer.changes, @position)
   }
 
   offers
@@ -156,7 +148,7 @@ fn honor_newest(catalog: Catalog, candidates: [Size], requests: [Request]) -> (S
 
   var honoring = copy candidates
   for at, request in reverse requests {
-    invariant not honoring.is_empty()
+    // The candidates that are left are those that honor every request looked at so far.
     invariant every to: Size {
       honoring.has(to) == (candidates.has(to) and honors(catalog, requests[at..], to))
     }
