@@ -11,3 +11,15 @@
 4. No item that satisfies the same requests is more like the one I was looking at.
 5. An offer's count is exactly how many of the remaining items make that trade-off, and is never zero.
 6. When I take an offer, I get what it said, and lose none of my requests.
+
+## Other rules
+- A request that no item satisfies isn't remembered, so it never costs a later one.
+- A request of several changes is kept or dropped whole.
+- A request always looks for another item, even if the current one satisfies it, as with `:to` its own brand. An item that was seen earlier may come up again.
+- An unknown value is never lower, higher, the same or different. From an item with one, only `:to` can be met on that attribute.
+- Two numbers that are less than `min_change` apart are the same.
+- An explanation names the first change that no other item makes, or else says that the changes only fail together.
+- An offer is never all losses, and no two offers have just the same items.
+- A bundle without both a gain and a loss is offered only when no true trade-off has anything to add.
+- For a choice, an offer can name only the commonest label among the remaining items, other than the current item's.
+- Ids, names, words and labels are compared exactly, including their case. A catalog is refused if it repeats an id, an attribute's name or a word.
