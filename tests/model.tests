@@ -2,22 +2,24 @@
 import critique { Amount, Attribute, Catalog, Change, Item, Offer, Session, Value }
 import random
 
-// Every world has three numbers, named "0" to "2", and a choice named "3".
-const number_count = 3
-const choice = 3
+// An attribute is named by its column. A `better` is -1, 0 or 1.
+type Column { is_choice: Bool, weight: Int, margin: Int, better: Int }
 
-// A cell is a number, or for the choice a label's name. None means unknown.
-type World { rows: List<List<Int?>>, weights: List<Int>, margins: List<Int>, betters: List<Int> }
+// A cell is a number, or for a choice a label's name. None means unknown.
+type World { columns: List<Column>, rows: List<List<Int?>> }
 type Asked { changes: List<Change>, from: Int }
-type Model { world: World, current: Int, asked: List<Asked> = [] }
+type Model { world: World, max_offers: Size, current: Int, asked: List<Asked> = [] }
 
-// There are few values, so that ties and conflicts are common. A `better` is -1, 0 or 1.
-fn random_world(edit rng: random.Rng, size: Size) -> World {
+// There are few values, so that ties and conflicts are common.
+fn random_world(edit rng: random.Rng, size: Size, width: Size) -> World {
   World {
-    rows: List.filled_by(size, _ => List.filled_by(4, _ => random_cell(edit rng))),
-    weights: List.filled_by(4, _ => Int(rng.below(3))),
-    margins: List.filled_by(number_count, _ => Int(rng.below(3))),
-    betters: List.filled_by(number_count, _ => rng.below(3) - 1),
+    columns: List.filled_by(width, _ => Column {
+      is_choice: rng.below(3) == 0,
+      weight: rng.below(3),
+      margin: rng.below(3),
+      better: rng.below(3) - 1,
+    }),
+    rows: List.filled_by(size, _ => List.filled_by(width, _ => random_cell(edit rng))),
   }
 }
 
@@ -25,44 +27,47 @@ fn random_cell(edit rng: random.Rng) -> Int? {
   if rng.below(10) == 0 { none } else { rng.below(6) - 2 }
 }
 
-fn random_change(edit rng: random.Rng) -> Change {
-  match rng.below(7) {
-    0 | 1 => :lower("{rng.below(number_count)}")
-    2 | 3 => :higher("{rng.below(number_count)}")
-    4 => :same("{rng.below(4)}")
-    5 => :different("{rng.below(4)}")
-    else => :to("{choice}", "{rng.below(6) - 2}")
+fn World.random_change(self, edit rng: random.Rng) -> Change {
+  column = rng.below(@columns.size)
+  match rng.below(6) {
+    0 => :same("{column}")
+    1 => :different("{column}")
+    _ if @columns[column].is_choice => :to("{column}", "{rng.below(6) - 2}")
+    2 | 3 => :lower("{column}")
+    else => :higher("{column}")
   }
 }
 
 fn amount(n: Int) -> Amount { Amount.units(n * 100_000) }
 
-fn World.catalog(self) -> Catalog {
-  var attributes = List.filled_by(
-    number_count,
-    i => Attribute.number(
-      "{i}",
-      "less {i}",
-      "more {i}",
-      better: match @betters[i] {
-        -1 => :lower
-        1 => :higher
-        else => :neither
-      },
-      min_change: amount(@margins[i]),
-      weight: amount(@weights[i]),
-    ),
-  )
+fn Column.attribute(self, name: Str) -> Attribute {
+  if @is_choice { return Attribute.choice(name, weight: amount(@weight)) }
 
-  attributes.push(Attribute.choice("{choice}", weight: amount(@weights[choice])))
-  Catalog.new(attributes, List.filled_by(@rows.size, i => {
-    Item { id: "{i}", values: List.filled_by(4, column => value_of(@rows[i][column], column)) }
-  }))
+  Attribute.number(
+    name,
+    "less {name}",
+    "more {name}",
+    better: match @better {
+      -1 => :lower
+      1 => :higher
+      else => :neither
+    },
+    min_change: amount(@margin),
+    weight: amount(@weight),
+  )
 }
 
-fn value_of(cell: Int?, column: Int) -> Value {
+fn Column.value(self, cell: Int?) -> Value {
   n = cell else return :unknown
-  if column == choice { :label("{n}") } else { :number(amount(n)) }
+  if @is_choice { :label("{n}") } else { :number(amount(n)) }
+}
+
+fn World.catalog(self) -> Catalog {
+  attributes = List.filled_by(@columns.size, column => @columns[column].attribute("{column}"))
+  Catalog.new(attributes, List.filled_by(@rows.size, i => {
+    values = List.filled_by(@columns.size, column => @columns[column].value(@rows[i][column]))
+    Item { id: "{i}", values }
+  }))
 }
 
 fn column_of(name: Str) -> Int { name.to_int() else panic("a name is a column") }
@@ -71,7 +76,8 @@ fn column_of(name: Str) -> Int { name.to_int() else panic("a name is a column") 
 fn World.trend(self, name: Str, from: Int, to: Int) -> Int? {
   column = column_of(name)
   difference = (try @rows[to][column]) - (try @rows[from][column])
-  if column != choice and difference.abs() < @margins[column] { 0 } else { difference.sign() }
+  is_slight = not @columns[column].is_choice and difference.abs() < @columns[column].margin
+  if is_slight { 0 } else { difference.sign() }
 }
 
 fn World.satisfies(self, changes: [Change], from: Int, to: Int) -> Bool {
@@ -80,22 +86,22 @@ fn World.satisfies(self, changes: [Change], from: Int, to: Int) -> Bool {
     :higher(name) => @trend(name, from, to) == 1
     :same(name) => @trend(name, from, to) == 0
     :different(name) => @trend(name, from, to) is some(trend) and trend != 0
-    :to(_, label) => @rows[to][choice] is some(n) and "{n}" == label
+    :to(name, label) => @rows[to][column_of(name)] is some(n) and "{n}" == label
   })
 }
 
 // This is exact, since 60 is a multiple of every range that a world can have.
 fn World.distance(self, a: Int, b: Int) -> Int {
   var total = 0
-  for column, weight in @weights {
+  for column, attribute in @columns {
     var gap = 60
     if @rows[a][column] is some(x) and @rows[b][column] is some(y) {
       known = @rows.filter_map(row => row[column])
       range = (known.max() else x) - (known.min() else x)
-      if x == y { gap = 0 } else if column != choice { gap = 60 * (x - y).abs() / range }
+      if x == y { gap = 0 } else if not attribute.is_choice { gap = 60 * (x - y).abs() / range }
     }
 
-    total += weight * gap
+    total += attribute.weight * gap
   }
 
   total
@@ -127,13 +133,18 @@ fn Model.makers(self, changes: [Change]) -> List<Int> {
 // Lists every bundle of two or three changes that could be offered.
 fn Model.bundles(self) -> List<List<Change>> {
   var parts = List<Change>(), bundles = List<List<Change>>()
-  for i in 0..number_count { parts.extend([:lower("{i}"), :higher("{i}")]) }
+  for column, attribute in @world.columns {
+    if not attribute.is_choice {
+      parts.extend([:lower("{column}"), :higher("{column}")])
+      continue
+    }
 
-  labels = @others_satisfying(@asked)
-    .filter_map(i => @world.rows[i][choice])
-    .filter(label => @world.rows[@current][choice] != label)
-  if labels.sorted_by(label => -labels.count(other => other == label)).first() is some(label) {
-    parts.push(:to("{choice}", "{label}"))
+    labels = @others_satisfying(@asked)
+      .filter_map(i => @world.rows[i][column])
+      .filter(label => @world.rows[@current][column] != label)
+    if labels.sorted_by(label => -labels.count(other => other == label)).first() is some(label) {
+      parts.push(:to("{column}", "{label}"))
+    }
   }
 
   for a in 0..parts.size {
@@ -146,14 +157,18 @@ fn Model.bundles(self) -> List<List<Change>> {
   bundles
 }
 
+// Returns 1 for a gain, -1 for a loss, and otherwise 0.
+fn World.appeal(self, change: Change) -> Int {
+  match change {
+    :lower(name) => -@columns[column_of(name)].better
+    :higher(name) => @columns[column_of(name)].better
+    else => 0
+  }
+}
+
 // Ranks a bundle as the next offer, or returns none if it shouldn't be made.
 fn Model.rank(self, changes: [Change], earlier: [Offer]) -> (Bool, Int, Int)? {
-  appeals = changes.map(change => match change {
-    :lower(name) => -@world.betters[column_of(name)]
-    :higher(name) => @world.betters[column_of(name)]
-    else => 0
-  })
-
+  appeals = changes.map(change => @world.appeal(change))
   makers = @makers(changes)
   news = changes.sum(change => makers.count(i => not earlier.any(offer => {
     offer.changes.has(change) and @world.satisfies(offer.changes, @current, i)
@@ -165,7 +180,7 @@ fn Model.rank(self, changes: [Change], earlier: [Offer]) -> (Bool, Int, Int)? {
 }
 
 fn Model.check_offers(self, offers: [Offer]) {
-  expect offers.size <= 3
+  expect offers.size <= @max_offers
   bundles = @bundles()
   for at, offer in offers {
     expect offer.count > 0 and offer.count == @makers(offer.changes).size
@@ -175,13 +190,15 @@ fn Model.check_offers(self, offers: [Offer]) {
       and rank == bundles.filter_map(other => @rank(other, offers[..at])).max()
   }
 
-  if offers.size < 3 { expect bundles.all(bundle => @rank(bundle, offers) is none) }
+  if offers.size < @max_offers { expect bundles.all(bundle => @rank(bundle, offers) is none) }
 }
 
-fn walk(seed: u64, size: Size) {
+fn walk(seed: u64, size: Size, width: Size, max_offers: Size) {
   var rng = random.new(seed)
-  var model = Model { world: random_world(edit rng, size), current: 0 }
-  var session = Session.new(model.world.catalog(), "0"), offers = session.offers()
+  world = random_world(edit rng, size, width)
+  var model = Model { world, max_offers, current: rng.below(size) }
+  var session = Session.new(world.catalog(), "{model.current}", max_offers)
+  var offers = session.offers()
   model.check_offers(offers)
 
   for _ in 0..10 {
@@ -189,15 +206,21 @@ fn walk(seed: u64, size: Size) {
     changes = if takes_offer {
       copy offers[rng.below(offers.size)].changes
     } else {
-      List.filled_by(1 + rng.below(5) / 3, _ => random_change(edit rng))
+      List.filled_by(1 + rng.below(5) / 3, _ => world.random_change(edit rng))
     }
 
-    step = session.ask(changes)
+    step = match changes {
+      [:lower(name)] if rng.below(2) == 0 => session.say("less {name}")
+      [:higher(name)] if rng.below(2) == 0 => session.say("more {name}")
+      else => session.ask(changes)
+    }
+
     dropped = model.ask(changes)
     expect step.item.id == "{model.current}" and session.position == model.current
     expect (step.explanation is none) == (dropped is not none)
     expect step.dropped.map(r => Asked { changes: r.changes, from: r.from }) == (dropped else [])
     expect session.requests.map(r => Asked { changes: r.changes, from: r.from }) == model.asked
+    expect session.remaining().map(i => Int(i)) == model.others_satisfying(model.asked)
     if takes_offer { expect step.explanation is none and step.dropped.is_empty() }
     model.check_offers(step.offers)
     offers = step.offers
@@ -205,7 +228,14 @@ fn walk(seed: u64, size: Size) {
 }
 
 type SmallSize = Int where 1 <= it <= 25
+type Width = Int where 1 <= it <= 6
+type OfferLimit = Int where 0 <= it <= 8
 
-test "a walk agrees with the model" (seed: u64, size: SmallSize) { walk(seed, size) }
+test "a walk agrees with the model" (seed: u64, size: SmallSize, width: Width, limit: OfferLimit) {
+  walk(seed, size, width, limit)
+}
 
-test "so does one through more items than fit in a word of bits" { walk(each(1, 2, 3), 150) }
+// Generated numbers lean toward small ones, and those leave little to offer.
+test "so does one with plenty to offer" (seed: u64) { walk(seed, 20, 5, 6) }
+
+test "so does one through more items than fit in a word of bits" { walk(each(1, 2, 3), 150, 4, 3) }
