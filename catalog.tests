@@ -37,3 +37,13 @@ test "an item's values have to fit the attributes" {
   expect with_one_item([:label("low"), :label("Acme")]) fails :wrong_kind("a", "price")
   expect with_one_item([:number(1), :number(2)]) fails :wrong_kind("a", "brand")
 }
+
+fn message(error: CatalogError) -> Text { "{error}" }
+
+test message {
+  :repeated_attribute("price") => `two attributes are named "price"`
+  :repeated_word("cheaper")    => `"cheaper" is the word for two different changes`
+  :repeated_item("a")          => `two items have the id "a"`
+  :wrong_value_count("a")      => `"a" doesn't have exactly one value for each attribute`
+  :wrong_kind("a", "price")    => `"a" has the wrong kind of value for price`
+}

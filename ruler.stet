@@ -5,25 +5,33 @@
 // leaving a value out never makes an item look closer. The distance is the gaps' weighted mean.
 import ./attribute { Amount, Attribute, Item, Value, rise }
 
-// Distances are rounded to whole trillionths, so that items which are equally far aren't told apart
-// by the floats' own rounding.
+// A distance is in whole trillionths.
 const farthest = 1_000_000_000_000
 
-// What an attribute adds to the distance for a gap of 1, and for each unit between two numbers.
-type Part { whole: F64, per_unit: F64 }
+// It's added up in much finer grains, and then rounded to the nearest. Each division on the way
+// rounds up, so items that are equally far still agree when they're just half way between two
+// trillionths. Floats would put some of those on each side.
+const grains: i128 = 1 << 80
+
+// The grains that an attribute adds for a gap of 1, and for each unit between two numbers.
+type Part { whole: i128, per_unit: i128 }
 
 pub type Ruler { parts: List<Part> }
 
 pub fn Ruler.new(attributes: [Attribute], items: [Item]) -> Ruler {
-  total_weight = attributes.sum(attribute => F64(attribute.weight.units))
+  total_weight = attributes.sum(attribute => i128(attribute.weight.units))
+  per_weight = share_of(farthest * grains, total_weight)
   parts = List.filled_by(attributes.size, column => {
-    weight = attributes[column].weight
-    whole = if weight == 0 { 0.0 } else { F64(farthest) * F64(weight.units) / total_weight }
-    span = span_of(column, items)
-    Part { whole, per_unit: if span == 0 { 0.0 } else { whole / F64(span) } }
+    whole = per_weight * attributes[column].weight.units
+    Part { whole, per_unit: share_of(whole, span_of(column, items)) }
   })
 
   Ruler { parts }
+}
+
+// Divides and rounds up. If there's nothing to share among, the share is 0.
+fn share_of(whole: i128, count: i128) -> i128 {
+  if count == 0 { 0 } else { (whole + count - 1) / count }
 }
 
 // Returns how far a column's greatest number is above its least, or 0 if it has no numbers.
@@ -35,13 +43,13 @@ fn span_of(column: Size, items: [Item]) -> i128 {
 }
 
 pub fn Ruler.distance(self, a: Item, b: Item) -> Int {
-  var total = 0.0
+  var total: i128 = 0
   for column, part in @parts { total += part.between(a.values[column], b.values[column]) }
 
-  total.round().to_int() else panic("a mean of gaps is at most 1")
+  Int((total + grains / 2) / grains)
 }
 
-fn Part.between(self, a: Value, b: Value) -> F64 {
-  if a is :number(from) and b is :number(to) { return @per_unit * F64(rise(from, to)).abs() }
-  if a is :label(_) and a == b { 0.0 } else { @whole }
+fn Part.between(self, a: Value, b: Value) -> i128 {
+  if a is :number(from) and b is :number(to) { return @per_unit * rise(from, to).abs() }
+  if a is :label(_) and a == b { 0 } else { @whole }
 }

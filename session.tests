@@ -32,6 +32,19 @@ test "of items that are equally similar, the first in the catalog wins" {
   expect session.ask([:different("size")]).item.id == "1"
 }
 
+// Both are 610,351,562.5 trillionths away, which floats used to round in opposite directions.
+test "items that are equally far stay tied, even half way between two distances" {
+  rows = [[0, 0, 0], [15, 0, 0], [0, 1, 14], [8192, 8192, 8192]]
+  catalog = Catalog.new(
+    List.filled_by(3, i => Attribute.number("{i}", "less {i}", "more {i}")),
+    List.filled_by(4, i => {
+      Item { id: "{i}", values: rows[i].map(n => :number(Amount.units(n * 1_000_000))) }
+    }),
+  )
+
+  expect catalog.distance(0, 1) == 610_351_563 and catalog.distance(0, 2) == 610_351_563
+}
+
 fn explanation_at(id: Str, changes: [Change]) -> Explanation {
   var session = at(id)
   step = session.ask(changes)

@@ -1,5 +1,7 @@
 // Compares the package, through its public calls, with a slow model that shares none of its code.
-import critique { Amount, Attribute, Catalog, Change, Item, Offer, Session, Value }
+import critique {
+  Amount, Attribute, Catalog, Change, Explanation, Item, Offer, Request, Session, Value,
+}
 import random
 
 // An attribute is named by its column. A `better` is -1, 0 or 1.
@@ -179,12 +181,73 @@ fn Model.rank(self, changes: [Change], earlier: [Offer]) -> (Bool, Int, Int)? {
   (appeals.has(1) and appeals.has(-1), news, makers.size)
 }
 
+// Reads a list such as "a, b and c" as a buyer would, and expects it to be punctuated that way.
+fn read_list(text: Str) -> List<Change> {
+  (front, last) = text.cut_text(" and ")
+  phrases = if last is some(phrase) { front.split_text(", ").list() + [phrase] } else { [front] }
+  phrases.map(phrase => match phrase.words().list() {
+    ["less", name] => :lower(name)
+    ["more", name] => :higher(name)
+    ["same", name] => :same(name)
+    ["different", name] => :different(name)
+    [name, label] => :to(name, label)
+    else => panic("a buyer couldn't read this")
+  })
+}
+
+// Expects the words to read back as just these changes, with each on its own side of the "but".
+fn World.check_words(self, text: Str, changes: [Change]) {
+  details = changes.filter(change => change is not :lower(_) | :higher(_))
+  losses = changes.filter(change => @appeal(change) == -1)
+  wanted = changes.filter(change => not details.has(change) and not losses.has(change))
+
+  (comparison, detail) = text.cut_text(", with ")
+  (first, second) = comparison.cut_text(" but ")
+  expect [some(first), second, detail].filter_map(part => read_list(try part))
+    == [wanted, losses, details].filter(group => not group.is_empty())
+  expect (second is not none) == (not wanted.is_empty() and not losses.is_empty())
+}
+
+fn between(text: Str, prefix: Str, suffix: Str) -> Str {
+  text.strip_prefix(prefix)?.strip_suffix(suffix) else panic("the text isn't of that form")
+}
+
+fn World.check_request(self, request: Request) {
+  @check_words(between(request.text, "", " (from {request.from})"), request.changes)
+  expect "{request}" == request.text
+}
+
+fn Model.check_explanation(self, why: Explanation, changes: [Change]) {
+  text = "{why}"
+  unmet = changes.first_where(change => {
+    @others_satisfying([Asked { changes: [change], from: @current }]).is_empty()
+  })
+
+  change = unmet else {
+    expect why.reason == :not_together
+    @world.check_words(between(text, `no other item fits all of "`, `" at once`), changes)
+    return
+  }
+
+  name = change.attribute()
+  if change is not :to(_, _) and @world.rows[@current][column_of(name)] is none {
+    expect why.reason == :unknown_value(change)
+    expect text == "{@current} has no known {name} to compare with"
+  } else {
+    expect why.reason == :no_item(change)
+    @world.check_words(between(text, `no other item fits "`, `"`), [change])
+  }
+}
+
 fn Model.check_offers(self, offers: [Offer]) {
   expect offers.size <= @max_offers
   bundles = @bundles()
   for at, offer in offers {
     expect offer.count > 0 and offer.count == @makers(offer.changes).size
     expect bundles.has(offer.changes)
+    @world.check_words(offer.text, offer.changes)
+    expect "{offer}"
+      == "{offer.text} ({offer.count} {if offer.count == 1 { "item" } else { "items" }})"
     rank = @rank(offer.changes, offers[..at])
     expect rank is not none
       and rank == bundles.filter_map(other => @rank(other, offers[..at])).max()
@@ -206,7 +269,7 @@ fn walk(seed: u64, size: Size, width: Size, max_offers: Size) {
     changes = if takes_offer {
       copy offers[rng.below(offers.size)].changes
     } else {
-      List.filled_by(1 + rng.below(5) / 3, _ => world.random_change(edit rng))
+      List.filled_by(max(1, rng.below(7) - 2), _ => world.random_change(edit rng))
     }
 
     step = match changes {
@@ -222,6 +285,8 @@ fn walk(seed: u64, size: Size, width: Size, max_offers: Size) {
     expect session.requests.map(r => Asked { changes: r.changes, from: r.from }) == model.asked
     expect session.remaining().map(i => Int(i)) == model.others_satisfying(model.asked)
     if takes_offer { expect step.explanation is none and step.dropped.is_empty() }
+    if step.explanation is some(why) { model.check_explanation(why, changes) }
+    for request in step.dropped + session.requests { world.check_request(request) }
     model.check_offers(step.offers)
     offers = step.offers
   }
@@ -239,3 +304,15 @@ test "a walk agrees with the model" (seed: u64, size: SmallSize, width: Width, l
 test "so does one with plenty to offer" (seed: u64) { walk(seed, 20, 5, 6) }
 
 test "so does one through more items than fit in a word of bits" { walk(each(1, 2, 3), 150, 4, 3) }
+
+test "a distance is the model's, to the nearest trillionth" (seed: u64, width: Width) {
+  var rng = random.new(seed)
+  world = random_world(edit rng, 8, width)
+  catalog = world.catalog()
+  most = 60 * max(1, world.columns.sum(column => column.weight))
+  for a in 0..8 {
+    for b in 0..8 {
+      expect catalog.distance(a, b) == (world.distance(a, b) * 1_000_000_000_000 + most / 2) / most
+    }
+  }
+}
