@@ -1,6 +1,7 @@
 // A catalog: its attributes, and items that are known to fit them.
 import ./attribute { Attribute, Item, Value }
 import ./ruler { Ruler }
+import ./rules { are_unambiguous, fits, is_word_of }
 
 // A catalog never changes, and its copies share their items.
 pub type Catalog {
@@ -9,15 +10,12 @@ pub type Catalog {
   positions: Frozen<Map<Text, Size>>,
   ruler: Ruler,
 }
+  claim are_unambiguous(@attributes)
   claim every item in @items { fits(item, @attributes) }
+  claim every position, item in @items { @positions.value.get(item.id) == position }
   claim every id, position in @positions.value {
     position < @items.size and @items[position].id == id
   }
-
-spec fn fits(item: Item, attributes: [Attribute]) -> Bool {
-  item.values.size == attributes.size
-    and every column, attribute in attributes { attribute.can_hold(item.values[column]) }
-}
 
 pub type CatalogError =
   | repeated_attribute(Text)
@@ -40,10 +38,25 @@ CatalogError is Shown {
 
 pub fn Catalog.new(take attributes: List<Attribute>, take items: List<Item>) -> Catalog
     fails CatalogError {
+  claim if succeeds {
+    identical(result.attributes, old attributes) and identical(result.items.value, old items)
+  }
+
+  claim succeeds
+    == (are_unambiguous(old attributes)
+      and every item in old items { fits(item, old attributes) }
+      and every i, item in old items {
+        every j in 0..i { (old items)[j].id != item.id }
+      })
+
   check_names(attributes)
 
   var positions = Map<Text, Size>()
   for position, item in items {
+    prove if positions.get(item.id) is some(first) {
+      first < position and items[first].id == item.id
+    }
+
     if positions.has(item.id) { fail CatalogError.repeated_item(item.id) }
     check_values(item, attributes)
     positions[item.id] = position
@@ -55,8 +68,19 @@ pub fn Catalog.new(take attributes: List<Attribute>, take items: List<Item>) -> 
 
 // A repeated name or word would leave a request, or the wording of an offer, with two meanings.
 fn check_names(attributes: [Attribute]) {
+  claim succeeds == are_unambiguous(attributes)
+
   var names = Set<Text>(), words = Set<Text>()
-  for attribute in attributes {
+  for at, attribute in attributes {
+    invariant are_unambiguous(attributes[..at])
+    invariant every name: Text {
+      names.has(name) == any i in 0..at { attributes[i].name == name }
+    }
+
+    invariant every word: Text {
+      words.has(word) == any i in 0..at { is_word_of(attributes[i], word) }
+    }
+
     if not names.add(attribute.name) { fail CatalogError.repeated_attribute(attribute.name) }
     if attribute.kind is :number(scale) {
       for word in [scale.lower_word, scale.higher_word] {
@@ -78,7 +102,14 @@ fn check_values(item: Item, attributes: [Attribute]) {
 }
 
 // Returns where an item was in the list that the catalog was made from.
-pub fn Catalog.position(self, id: Str) -> Size? { try @positions.value.get(id) }
+pub fn Catalog.position(self, id: Str) -> Size? {
+  claim if result is some(position) { position < @items.size and @items[position].id == id }
+  claim every position, item in @items {
+    if item.id == id { result == position }
+  }
+
+  try @positions.value.get(id)
+}
 
 // How unlike the items at two positions are, from 0 to a trillion.
 pub fn Catalog.distance(self, a: Size, b: Size) -> Int { @ruler.distance(@items[a], @items[b]) }

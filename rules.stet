@@ -1,10 +1,37 @@
 // What the claims mean by "satisfies". None of this is compiled, and it's kept apart from the code
 // that it checks, so that one slip can't change both.
-import ./attribute { Attribute, Value }
+import ./attribute { Attribute, Item, Value }
 import ./catalog { Catalog }
 import ./change { Change }
 import ./offer { Offer }
 import ./request { Request }
+
+// Whether an item has one value for each attribute, of that attribute's kind or else unknown.
+internal spec fn fits(item: Item, attributes: [Attribute]) -> Bool {
+  item.values.size == attributes.size and every column, attribute in attributes {
+    match attribute.kind {
+      :number(_) => item.values[column] is not :label(_)
+      :choice => item.values[column] is not :number(_)
+    }
+  }
+}
+
+// Whether each name, and each word, has just one meaning.
+internal spec fn are_unambiguous(attributes: [Attribute]) -> Bool {
+  every i, attribute in attributes {
+    every j in 0..i { attributes[j].name != attribute.name }
+      and if attribute.kind is :number(scale) {
+        scale.lower_word != scale.higher_word and every j in 0..i {
+          not is_word_of(attributes[j], scale.lower_word)
+            and not is_word_of(attributes[j], scale.higher_word)
+        }
+      }
+  }
+}
+
+internal spec fn is_word_of(attribute: Attribute, word: Str) -> Bool {
+  attribute.kind is :number(scale) and (word == scale.lower_word or word == scale.higher_word)
+}
 
 // Whether the item at `to` makes all of the changes from the item at `from`.
 internal spec fn satisfies(catalog: Catalog, changes: [Change], from: Int, to: Int) -> Bool {

@@ -14,7 +14,7 @@ pub type Session {
   pub readonly position: Size,
   // The requests that still stand, oldest first.
   pub readonly requests: List<Request>,
-  max_offers: Size,
+  pub readonly max_offers: Size,
 }
   claim @position < @catalog.items.size
   claim honors(@catalog, @requests, @position)
@@ -30,6 +30,14 @@ pub data Step {
 
 pub fn Session.new(take catalog: Catalog, id: Str, max_offers: Size = 3) -> Session
     fails RequestError {
+  claim succeeds == any item in (old catalog).items { item.id == id }
+  claim if succeeds {
+    identical(result.catalog, old catalog)
+      and result.item().id == id
+      and result.requests.is_empty()
+      and result.max_offers == max_offers
+  }
+
   position = catalog.position(id) else fail :unknown_item(id)
   Session { catalog, position, requests: [], max_offers }
 }
@@ -50,7 +58,7 @@ pub fn Session.ask(edit self, changes: [Change]) -> Step fails RequestError {
   spec earlier = old @requests
 
   claim succeeds == is_askable(catalog, changes)
-  claim identical(@catalog, catalog)
+  claim identical(@catalog, catalog) and @max_offers == old @max_offers
   claim if succeeds { are_counted(catalog, result.offers, @requests, @position) }
   claim if succeeds { identical(result.item, catalog.items[@position]) }
 
