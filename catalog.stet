@@ -2,6 +2,7 @@
 import ./attribute { Attribute, Item, Value }
 import ./ruler { Ruler }
 import ./rules { are_unambiguous, fits, is_word_of }
+import ./similarity { is_as_close, is_mean_gap }
 
 // A catalog never changes, and its copies share their items.
 pub type Catalog {
@@ -12,6 +13,7 @@ pub type Catalog {
 }
   claim are_unambiguous(@attributes)
   claim every item in @items { fits(item, @attributes) }
+  claim @ruler.is_for(@attributes, @items)
   claim every position, item in @items { @positions.value.get(item.id) == position }
   claim every id, position in @positions.value {
     position < @items.size and @items[position].id == id
@@ -111,8 +113,29 @@ pub fn Catalog.position(self, id: Str) -> Size? {
   try @positions.value.get(id)
 }
 
-// How unlike the items at two positions are, from 0 to a trillion.
-pub fn Catalog.distance(self, a: Size, b: Size) -> Int { @ruler.distance(@items[a], @items[b]) }
+// How unlike the items at two positions are, from 0 to a trillion. Both have to be in the catalog.
+pub fn Catalog.distance(self, a: Size, b: Size) -> Int {
+  require a < @items.size, b < @items.size
+  claim is_mean_gap(result, @attributes, @items, @items[a], @items[b])
+
+  proof @ruler.measures(@attributes, @items, a, b)
+  @ruler.distance(@items[a], @items[b])
+}
+
+// An item that's at least as close in every attribute is never farther, whatever the weights and
+// the rounding.
+pub proof fn closer_is_never_farther(catalog: Catalog, from: Size, near: Size, far: Size) {
+  spec items = catalog.items.value
+
+  require from < items.size, near < items.size, far < items.size
+  require every column in 0..catalog.attributes.size {
+    is_as_close(items[from].values[column], items[near].values[column], items[far].values[column])
+  }
+
+  claim catalog.distance(from, near) <= catalog.distance(from, far)
+
+  catalog.ruler.keeps_order(catalog.attributes, items, items[from], items[near], items[far])
+}
 
 // Returns where an attribute's value is among each item's values.
 pub fn Catalog.column(self, name: Str) -> Size? {

@@ -3,7 +3,13 @@
 // Each attribute has a gap from 0 to 1. For numbers that's their difference as a share of the
 // catalog's range, and for labels it's 1 if they differ. An unknown value has a gap of 1, so that
 // leaving a value out never makes an item look closer. The distance is the gaps' weighted mean.
+part proofs/ruler
+
 import ./attribute { Amount, Attribute, Item, Value, rise }
+import ./rules { fits }
+import ./similarity {
+  gap, is_as_close, is_mean_gap, number_in, range_of, value_in, weight_of, weighted_gap,
+}
 
 // A distance is in whole trillionths.
 const farthest = 1_000_000_000_000
@@ -19,6 +25,9 @@ type Part { whole: i128, per_unit: i128 }
 pub type Ruler { parts: List<Part> }
 
 pub fn Ruler.new(attributes: [Attribute], items: [Item]) -> Ruler {
+  proved require every item in items { item.values.size == attributes.size }
+  claim result.is_for(attributes, items)
+
   total_weight = attributes.sum(attribute => i128(attribute.weight.units))
   per_weight = share_of(farthest * grains, total_weight)
   parts = List.filled_by(attributes.size, column => {
@@ -31,11 +40,15 @@ pub fn Ruler.new(attributes: [Attribute], items: [Item]) -> Ruler {
 
 // Divides and rounds up. If there's nothing to share among, the share is 0.
 fn share_of(whole: i128, count: i128) -> i128 {
+  claim if whole >= 0 and count >= 0 { result == rounded_up(whole, count) }
+
   if count == 0 { 0 } else { (whole + count - 1) / count }
 }
 
 // Returns how far a column's greatest number is above its least, or 0 if it has no numbers.
 fn span_of(column: Size, items: [Item]) -> i128 {
+  claim result == range_of(items, column)
+
   numbers = items.filter_map(item => if item.values[column] is :number(n) { some(n) } else { none })
   least = numbers.min() else return 0
   greatest = numbers.max() else return 0
@@ -43,13 +56,23 @@ fn span_of(column: Size, items: [Item]) -> i128 {
 }
 
 pub fn Ruler.distance(self, a: Item, b: Item) -> Int {
+  claim result == @rounded(a, b)
+
   var total: i128 = 0
-  for column, part in @parts { total += part.between(a.values[column], b.values[column]) }
+  for column, part in @parts {
+    invariant total == @total(a, b, column)
+
+    total += part.between(a.values[column], b.values[column])
+  }
 
   Int((total + grains / 2) / grains)
 }
 
 fn Part.between(self, a: Value, b: Value) -> i128 {
-  if a is :number(from) and b is :number(to) { return @per_unit * rise(from, to).abs() }
+  if a is :number(from) and b is :number(to) {
+    // per_unit was rounded up, which mustn't put a number farther away than an unknown value.
+    return min(@per_unit * rise(from, to).abs(), @whole)
+  }
+
   if a is :label(_) and a == b { 0 } else { @whole }
 }

@@ -1,0 +1,155 @@
+// Why a ruler's sums are the weighted mean that similarity.stet defines.
+part of ruler
+
+// Whether this is the ruler for these attributes and items.
+internal spec fn Ruler.is_for(self, attributes: [Attribute], items: [Item]) -> Bool {
+  @parts.size == attributes.size and every column, part in @parts {
+    part.whole == per_weight_of(attributes) * attributes[column].weight.units
+      and part.per_unit == rounded_up(part.whole, range_of(items, column))
+  }
+}
+
+spec fn per_weight_of(attributes: [Attribute]) -> Int {
+  rounded_up(farthest * grains, weight_of(attributes))
+}
+
+spec fn rounded_up(whole: Int, count: Int) -> Int {
+  claim if whole >= 0 { result >= 0 }
+  claim if whole >= 0 and count > 0 { whole <= result * count < whole + count }
+
+  if count <= 0 { 0 } else { (whole + count - 1) / count }
+}
+
+// The grains that one attribute adds.
+spec fn Ruler.added(self, a: Item, b: Item, column: Int) -> Int {
+  part = @parts.get(column) else return 0
+  x = value_in(a, column)
+  y = value_in(b, column)
+  if x is :number(from) and y is :number(to) {
+    return min(part.per_unit * (to.units - from.units).abs(), part.whole)
+  }
+
+  if x is :label(_) and x == y { 0 } else { part.whole }
+}
+
+// The grains that the first `count` attributes add.
+internal spec fn Ruler.total(self, a: Item, b: Item, count: Int) -> Int {
+  range_list(0, count).sum(column => @added(a, b, column))
+}
+
+// Dividing twice and rounding up each time overshoots by less than the weight and the difference.
+proof fn rounding_is_slight(all: Int, total: Int, weight: Int, range: Int, difference: Int) {
+  require all >= 0, total > 0, weight >= 0, range > 0, 0 <= difference <= range
+
+  spec per_weight = rounded_up(all, total)
+  spec per_unit = rounded_up(per_weight * weight, range)
+  spec exact = all * weight * difference / (total * range)
+  claim exact <= per_unit * difference <= exact + weight + difference + 1
+  claim exact <= per_weight * weight
+
+  prove all * weight <= per_weight * weight * total <= (all + total) * weight
+  prove all * weight <= per_unit * range * total <= (all + total) * weight + range * total
+  prove all * weight * difference <= per_unit * difference * (total * range)
+  prove per_unit * difference * (total * range)
+    <= all * weight * difference + (weight * difference + range * difference) * total
+  prove weight * difference * total <= weight * (total * range)
+  prove all * weight * difference < (exact + 1) * (total * range)
+  prove exact * (total * range) <= all * weight * difference
+}
+
+proof fn one_column(
+  ruler: Ruler,
+  attributes: [Attribute],
+  items: [Item],
+  a: Int,
+  b: Int,
+  column: Int,
+) {
+  require ruler.is_for(attributes, items), 0 <= column < attributes.size
+  require 0 <= a < items.size, 0 <= b < items.size
+
+  spec added = ruler.added(items[a], items[b], column)
+  spec exact = weighted_gap(attributes, items, column, items[a], items[b])
+  claim 0 <= exact <= added <= exact + (1 << 65)
+  claim added <= per_weight_of(attributes) * attributes[column].weight.units
+
+  range = range_of(items, column)
+  (part, whole) = gap(value_in(items[a], column), value_in(items[b], column), range)
+  prove 0 <= range < 1 << 64
+  prove 0 <= part <= whole
+  if weight_of(attributes) > 0 and whole > 0 {
+    rounding_is_slight(
+      farthest * grains,
+      weight_of(attributes),
+      attributes[column].weight.units,
+      whole,
+      part,
+    )
+  }
+}
+
+proof fn first_columns(
+  ruler: Ruler,
+  attributes: [Attribute],
+  items: [Item],
+  a: Int,
+  b: Int,
+  count: Int,
+) {
+  require ruler.is_for(attributes, items), 0 <= count <= attributes.size
+  require 0 <= a < items.size, 0 <= b < items.size
+
+  spec total = ruler.total(items[a], items[b], count)
+  spec exact =
+    range_list(0, count).sum(column => weighted_gap(attributes, items, column, items[a], items[b]))
+  claim 0 <= exact <= total <= exact + (count << 65)
+  claim total <= per_weight_of(attributes) * weight_of(attributes[..count])
+
+  if count > 0 {
+    first_columns(ruler, attributes, items, a, b, count - 1)
+    one_column(ruler, attributes, items, a, b, count - 1)
+    prove weight_of(attributes[..count])
+      == weight_of(attributes[..count - 1]) + attributes[count - 1].weight.units
+  }
+}
+
+internal proof fn Ruler.measures(self, attributes: [Attribute], items: [Item], a: Int, b: Int) {
+  require @is_for(attributes, items), 0 <= a < items.size, 0 <= b < items.size
+  claim is_mean_gap(@rounded(items[a], items[b]), attributes, items, items[a], items[b])
+
+  first_columns(self, attributes, items, a, b, attributes.size)
+}
+
+internal spec fn Ruler.rounded(self, a: Item, b: Item) -> Int {
+  (@total(a, b, @parts.size) + grains / 2) / grains
+}
+
+// No attribute adds more for the nearer item, so neither does their sum.
+internal proof fn Ruler.keeps_order(
+  self,
+  attributes: [Attribute],
+  items: [Item],
+  from: Item,
+  near: Item,
+  far: Item,
+) {
+  require @is_for(attributes, items), items.has(from), items.has(near), items.has(far)
+  require every column in 0..attributes.size {
+    is_as_close(value_in(from, column), value_in(near, column), value_in(far, column))
+  }
+
+  claim @rounded(from, near) <= @rounded(from, far)
+
+  prove every column in 0..attributes.size {
+    @added(from, near, column) <= @added(from, far, column)
+  } by {
+    range = range_of(items, column)
+    prove 0 <= range
+  }
+
+  sum_le(
+    range_list(0, attributes.size),
+    column => @added(from, near, column),
+    column => @added(from, far, column),
+  )
+}
