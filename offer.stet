@@ -2,8 +2,8 @@
 import bitset { BitSet }
 import ./catalog { Catalog }
 import ./change { Change, makes_in, narrow }
-import ./mining { Feature, choose_bundles }
-import ./rules { satisfies }
+import ./mining { Feature, all_made, choose_bundles, is_bundle }
+import ./rules { is_gain, is_loss, is_offerable, makes, satisfies, suits }
 import ./wording { appeal, describe }
 
 // `count` is how many of the remaining items make all of the changes. To take an offer, ask for its
@@ -17,42 +17,78 @@ Offer is Shown {
 // A change that an offer might include.
 type Part { column: Size, change: Change }
 
+spec fn Part.is_of(self, catalog: Catalog) -> Bool {
+  suits(catalog, @change) and catalog.column(@change.attribute()) == @column
+}
+
+// Whether each feature has its part's appeal, and just the remaining items that make it.
+spec fn are_features(
+  features: [Feature],
+  catalog: Catalog,
+  parts: [Part],
+  remaining: [Size],
+  from: Int,
+) -> Bool {
+  features.size == parts.size and every member, feature in features {
+    change = parts[member].change
+    (feature.appeal == :gain) == is_gain(catalog, change)
+      and (feature.appeal == :loss) == is_loss(catalog, change)
+      and every index: Int {
+        feature.makers.has(index)
+          == (0 <= index < remaining.size and makes(catalog, change, from, remaining[index]))
+      }
+  }
+}
+
 internal fn offers_among(
   catalog: Catalog,
   remaining: [Size],
   from: Size,
   limit: Size,
 ) -> List<Offer> {
+  claim result.size <= limit
   claim every offer in result {
-    offer.count > 0
+    is_offerable(catalog, offer.changes)
+      and offer.count > 0
       and offer.count == remaining.count(to => satisfies(catalog, offer.changes, from, to))
   }
 
   if limit == 0 { return [] }
 
   parts = possible_parts(catalog, remaining, from)
-  bundles = choose_bundles(features_of(catalog, parts, remaining, from), limit)
-  bundles.map(
-    bundle => offer_of(catalog, bundle.map(member => parts[member].change), remaining, from)
-  )
+  features = features_of(catalog, parts, remaining, from)
+  var offers = List<Offer>()
+  for bundle in choose_bundles(features, limit) {
+    changes = bundle.map(member => parts[member].change)
+    prove every index: Int {
+      if all_made(features, bundle, index) {
+        0 <= index < remaining.size and satisfies(catalog, changes, from, remaining[index])
+      }
+    }
+
+    offers.push(offer_of(catalog, changes, remaining, from))
+  }
+
+  offers
 }
 
 // The miner only proposes changes. They're counted here by the same code that answers a request.
 fn offer_of(catalog: Catalog, changes: [Change], remaining: [Size], from: Size) -> Offer {
+  proved require is_offerable(catalog, changes)
+  proved require any to in remaining { satisfies(catalog, changes, from, to) }
+  claim result.changes == changes
   claim result.count > 0
     and result.count == remaining.count(to => satisfies(catalog, result.changes, from, to))
 
   count = narrow(catalog, remaining, changes, from).size
-  if count == 0 {
-    panic("the miner only proposes bundles that some item makes")
-  }
-
   Offer { changes, count, text: describe(catalog, changes) }
 }
 
 // For a choice, this names one label. "Different brand" is true of nearly every item, so it would
 // pad every offer and say nothing.
 fn possible_parts(catalog: Catalog, remaining: [Size], from: Size) -> List<Part> {
+  claim every part in result { part.is_of(catalog) }
+
   var parts = List<Part>()
   for column, attribute in catalog.attributes {
     if attribute.kind is :number(_) {
@@ -79,10 +115,28 @@ fn commonest_other_label(catalog: Catalog, column: Size, remaining: [Size], from
 }
 
 fn features_of(catalog: Catalog, parts: [Part], remaining: [Size], from: Size) -> List<Feature> {
+  proved require every part in parts { part.is_of(catalog) }
+  claim are_features(result, catalog, parts, remaining, from)
+
   var features =
     parts.map(part => Feature { appeal: appeal(catalog, part.change), makers: BitSet.new() })
   for index, to in remaining {
+    invariant are_features(features, catalog, parts, remaining[..index], from)
+
     for member, part in parts {
+      invariant features.size == parts.size
+      invariant every m, feature in features {
+        change = parts[m].change
+        (feature.appeal == :gain) == is_gain(catalog, change)
+          and (feature.appeal == :loss) == is_loss(catalog, change)
+          and every i: Int {
+            feature.makers.has(i)
+              == (0 <= i
+                and (i < index or (i == index and m < member))
+                and makes(catalog, change, from, remaining[i]))
+          }
+      }
+
       if makes_in(catalog, part.column, part.change, from, to) {
         features[member].makers.add(index)
       }

@@ -2,11 +2,22 @@
 import ./rules { is_answer }
 import ./session { Session, Step }
 
-// Taking an offer always moves, and never costs a request. This returns none if there's no offer at
-// `pick`.
+// An offer is always accepted, gives what it said, and never costs a request. This returns none if
+// there's no offer at `pick`.
 pub fn take_offer(edit session: Session, pick: Size) -> Step? {
+  spec before = old session
+  claim succeeds
+  claim if succeeds { (result is none) == (pick >= before.offers().size) }
   claim if succeeds and result is some(step) {
-    step.explanation is none and step.dropped.is_empty()
+    step.explanation is none
+      and step.dropped.is_empty()
+      and is_answer(
+        before.catalog,
+        before.requests,
+        before.offers()[pick].changes,
+        before.position,
+        session.position,
+      )
   }
 
   offers = session.offers()

@@ -1,6 +1,6 @@
 // What the claims mean by "satisfies". None of this is compiled, and it's kept apart from the code
 // that it checks, so that one slip can't change both.
-import ./attribute { Attribute, Item, Value }
+import ./attribute { Attribute, Better, Item, Value }
 import ./catalog { Catalog }
 import ./change { Change }
 import ./offer { Offer }
@@ -58,8 +58,30 @@ internal spec fn is_answer(
     and honors(catalog, earlier, to)
 }
 
-// Whether each offer's count is how many items would answer it with no request dropped, and
-// isn't 0.
+// Whether these changes could be offered: two or three that can be asked for, and not all losses.
+internal spec fn is_offerable(catalog: Catalog, changes: [Change]) -> Bool {
+  is_askable(catalog, changes)
+    and 2 <= changes.size <= 3
+    and any change in changes { not is_loss(catalog, change) }
+}
+
+internal spec fn is_gain(catalog: Catalog, change: Change) -> Bool {
+  better = better_way(catalog, change)
+  (change is :lower(_) and better == :lower) or (change is :higher(_) and better == :higher)
+}
+
+internal spec fn is_loss(catalog: Catalog, change: Change) -> Bool {
+  better = better_way(catalog, change)
+  (change is :lower(_) and better == :higher) or (change is :higher(_) and better == :lower)
+}
+
+spec fn better_way(catalog: Catalog, change: Change) -> Better {
+  column = column_of(catalog, change) else return :neither
+  if catalog.attributes[column].kind is :number(scale) { scale.better } else { :neither }
+}
+
+// Whether each offer can be taken, and its count is how many items would answer it with no request
+// dropped, and isn't 0.
 internal spec fn are_counted(
   catalog: Catalog,
   offers: [Offer],
@@ -67,7 +89,8 @@ internal spec fn are_counted(
   from: Int,
 ) -> Bool {
   every offer in offers {
-    offer.count > 0
+    is_offerable(catalog, offer.changes)
+      and offer.count > 0
       and offer.count == range_list(0, catalog.items.size)
         .count(to => is_answer(catalog, requests, offer.changes, from, to))
   }
@@ -82,12 +105,14 @@ internal spec fn makes(catalog: Catalog, change: Change, from: Int, to: Int) -> 
 
 // Whether there are changes, and each names an attribute of a kind that can change that way.
 internal spec fn is_askable(catalog: Catalog, changes: [Change]) -> Bool {
-  changes.size > 0 and every change in changes {
-    column_of(catalog, change) is some(column) and match change {
-      :lower(_) | :higher(_) => catalog.attributes[column].kind is :number(_)
-      :to(_, _) => catalog.attributes[column].kind is :choice
-      :same(_) | :different(_) => true
-    }
+  changes.size > 0 and every change in changes { suits(catalog, change) }
+}
+
+internal spec fn suits(catalog: Catalog, change: Change) -> Bool {
+  column_of(catalog, change) is some(column) and match change {
+    :lower(_) | :higher(_) => catalog.attributes[column].kind is :number(_)
+    :to(_, _) => catalog.attributes[column].kind is :choice
+    :same(_) | :different(_) => true
   }
 }
 

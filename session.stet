@@ -113,7 +113,7 @@ pub fn Session.ask(edit self, changes: [Change]) -> Step fails RequestError {
 // Returns the trade-offs that the remaining items make. Each step includes these, so this is mainly
 // for the first item.
 pub fn Session.offers(self) -> List<Offer> {
-  claim are_counted(@catalog, result, @requests, @position)
+  claim result.size <= @max_offers and are_counted(@catalog, result, @requests, @position)
 
   offers = offers_among(@catalog, @remaining(), @position, @max_offers)
   spec all = range_list(0, @catalog.items.size)

@@ -2,11 +2,15 @@
 import ./attribute { Attribute, Scale }
 import ./catalog { Catalog }
 import ./change { Change }
+import ./rules { is_gain, is_loss }
 
 // How a buyer would feel about a change, going by its attribute's `better`.
 internal type Appeal = gain | loss | neutral
 
 internal fn appeal(catalog: Catalog, change: Change) -> Appeal {
+  claim (result == :gain) == is_gain(catalog, change)
+  claim (result == :loss) == is_loss(catalog, change)
+
   match (change, scale_of(catalog, change)?.better else :neither) {
     (:lower(_), :lower) | (:higher(_), :higher) => :gain
     (:lower(_), :higher) | (:higher(_), :lower) => :loss
