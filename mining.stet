@@ -18,7 +18,7 @@ internal data Feature { appeal: Appeal, makers: BitSet }
 type Bundle { members: List<Size>, makers: BitSet, count: Size, score: Int }
 
 // A trade-off has both a gain and a loss. Any other bundle, unless it's all losses, is a fallback.
-type Tier = trade_off | fallback
+internal type Tier = trade_off | fallback
 
 // Whether these are two or three features, not all losses, that some item makes in full.
 internal spec fn is_bundle(features: [Feature], members: [Size]) -> Bool {
@@ -35,7 +35,19 @@ internal spec fn has_appeal(features: [Feature], members: [Size], appeal: Appeal
   any member in members { member < features.size and features[member].appeal == appeal }
 }
 
-spec fn tier_of(features: [Feature], members: [Size]) -> Tier? {
+// Whether some item makes two different features, and they're a bundle of this tier.
+internal spec fn has_pair(features: [Feature], tier: Tier) -> Bool {
+  any first in 0..features.size {
+    any second in first + 1..features.size { is_pair(features, first, second, tier) }
+  }
+}
+
+internal spec fn is_pair(features: [Feature], first: Size, second: Size, tier: Tier) -> Bool {
+  tier_of(features, [first, second]) == tier
+    and any item: Int { all_made(features, [first, second], item) }
+}
+
+internal spec fn tier_of(features: [Feature], members: [Size]) -> Tier? {
   if has_appeal(features, members, :gain) {
     return if has_appeal(features, members, :loss) { :trade_off } else { :fallback }
   }
@@ -48,10 +60,22 @@ spec fn tier_of(features: [Feature], members: [Size]) -> Tier? {
 internal fn choose_bundles(features: [Feature], limit: Size) -> List<List<Size>> {
   claim result.size <= limit
   claim every members in result { is_bundle(features, members) }
+  claim if limit > 0 and has_pair(features, :fallback) { not result.is_empty() }
+  claim if limit > 0 and has_pair(features, :trade_off) {
+    not result.is_empty() and tier_of(features, result[0]) == :trade_off
+  }
 
   var chosen = List<Bundle>(), undescribed = features.map(feature => feature.makers)
-  for tier in Tier.all {
+  for at, tier in Tier.all {
+    invariant if limit > 0 and at > 0 and has_pair(features, :trade_off) { not chosen.is_empty() }
+    invariant if limit > 0 and at > 1 and has_pair(features, :fallback) { not chosen.is_empty() }
+
     while chosen.size < limit {
+      invariant if chosen.is_empty() { is_undescribed(features, undescribed) }
+      invariant if not chosen.is_empty() and has_pair(features, :trade_off) {
+        tier_of(features, chosen[0].members) == :trade_off
+      }
+
       bundle = Search { features, chosen, undescribed, tier }.run() else break
       for member in bundle.members { undescribed[member].remove_all(bundle.makers) }
       chosen.push(bundle)
@@ -77,13 +101,33 @@ type Search {
     is_bundle(@features, best.members) and tier_of(@features, best.members) == @tier
   }
 
+spec fn is_undescribed(features: [Feature], undescribed: [BitSet]) -> Bool {
+  undescribed.size == features.size
+    and every member, feature in features { identical(undescribed[member], feature.makers) }
+}
+
+// Whether this is the search for the first bundle, to which any bundle would do.
+spec fn Search.is_first(self) -> Bool {
+  @chosen.is_empty() and is_undescribed(@features, @undescribed)
+}
+
 // Of bundles that score the same, this returns the commonest, and then the one that's tried first.
 fn Search.run(take self) -> Bundle? {
   claim if result is some(bundle) {
     is_bundle(old @features, bundle.members) and tier_of(old @features, bundle.members) == old @tier
   }
 
+  claim if (old self).is_first() and has_pair(old @features, old @tier) { result is not none }
+
   for first in 0..@features.size {
+    invariant if @is_first() and @best is none {
+      every earlier in 0..first {
+        every second in earlier + 1..@features.size {
+          not is_pair(@features, earlier, second, @tier)
+        }
+      }
+    }
+
     @members = [first]
     @extend(copy @features[first].makers, max_bundle_size - 1)
   }
@@ -104,8 +148,24 @@ fn Search.extend(edit self, makers: BitSet, room: Room) {
 
   decreases 2 * room
   claim @members == old @members
+  claim if old @best is not none { @best is not none }
+  claim if @is_first()
+      and @best is none
+      and @members.size == 1
+      and identical(makers, @features[@members[0]].makers) {
+    every second in @members[0] + 1..@features.size {
+      not is_pair(@features, @members[0], second, @tier)
+    }
+  }
 
   for next in @members[@members.size - 1] + 1..@features.size {
+    invariant if @is_first()
+        and @best is none
+        and @members.size == 1
+        and identical(makers, @features[@members[0]].makers) {
+      every second in @members[0] + 1..next { not is_pair(@features, @members[0], second, @tier) }
+    }
+
     @members.push(next)
     @consider(makers, room - 1)
     _ = @members.pop()
@@ -121,6 +181,12 @@ fn Search.consider(edit self, makers: BitSet, room: Room) {
 
   decreases 2 * room + 1
   claim @members == old @members
+  claim if old @best is not none { @best is not none }
+  claim if @is_first() and tier_of(@features, @members) == @tier {
+    every item: Int {
+      if makers.has(item) and all_made(@features, @members, item) { @best is not none }
+    }
+  }
 
   is_eligible = @bundle_tier() == @tier
   can_grow = room > 0

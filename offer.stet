@@ -1,9 +1,10 @@
 // The trade-offs that the remaining items make, compared with the current one.
 import bitset { BitSet }
+import ./attribute { Attribute }
 import ./catalog { Catalog }
 import ./change { Change, makes_in, narrow }
-import ./mining { Feature, all_made, choose_bundles, is_bundle }
-import ./rules { is_gain, is_loss, is_offerable, makes, satisfies, suits }
+import ./mining { Feature, all_made, choose_bundles, has_pair, is_pair, tier_of }
+import ./rules { do_justice_to, is_gain, is_loss, is_offerable, makes, satisfies, suits }
 import ./wording { appeal, describe }
 
 // `count` is how many of the remaining items make all of the changes. To take an offer, ask for its
@@ -53,12 +54,29 @@ internal fn offers_among(
       and offer.count == remaining.count(to => satisfies(catalog, offer.changes, from, to))
   }
 
+  claim every to in remaining {
+    every one: Change {
+      every other: Change {
+        if limit > 0 and satisfies(catalog, [one, other], from, to) {
+          do_justice_to(catalog, result, one, other)
+        }
+      }
+    }
+  }
+
   if limit == 0 { return [] }
 
   parts = possible_parts(catalog, remaining, from)
   features = features_of(catalog, parts, remaining, from)
   var offers = List<Offer>()
-  for bundle in choose_bundles(features, limit) {
+  bundles = choose_bundles(features, limit)
+  for at, bundle in bundles {
+    invariant offers.size == at
+    invariant if at > 0 and tier_of(features, bundles[0]) == :trade_off {
+      any change in offers[0].changes { is_gain(catalog, change) }
+        and any change in offers[0].changes { is_loss(catalog, change) }
+    }
+
     changes = bundle.map(member => parts[member].change)
     prove every index: Int {
       if all_made(features, bundle, index) {
@@ -69,7 +87,66 @@ internal fn offers_among(
     offers.push(offer_of(catalog, changes, remaining, from))
   }
 
+  prove every index, to in remaining {
+    every one: Change {
+      every other: Change {
+        if satisfies(catalog, [one, other], from, to) { do_justice_to(catalog, offers, one, other) }
+      }
+    }
+  } by {
+    pair_is_seen(catalog, parts, features, remaining, from, index, one, other)
+  }
+
   offers
+}
+
+// Two moves in numbers that one remaining item makes are a pair that the miner sees.
+proof fn pair_is_seen(
+  catalog: Catalog,
+  parts: [Part],
+  features: [Feature],
+  remaining: [Size],
+  from: Size,
+  index: Int,
+  one: Change,
+  other: Change,
+) {
+  require are_features(features, catalog, parts, remaining, from)
+  require has_every_number(catalog.attributes, parts)
+  require 0 <= index < remaining.size and satisfies(catalog, [one, other], from, remaining[index])
+
+  spec are_moves =
+    one != other and one is :lower(_) | :higher(_) and other is :lower(_) | :higher(_)
+  claim if are_moves and is_gain(catalog, one) and is_loss(catalog, other) {
+    has_pair(features, :trade_off)
+  }
+
+  claim if are_moves and not is_loss(catalog, one) {
+    has_pair(features, :trade_off) or has_pair(features, :fallback)
+  }
+
+  if not are_moves { return }
+  prove makes(catalog, one, from, remaining[index])
+    and makes(catalog, other, from, remaining[index])
+  prove any part in parts { part.change == one }
+  prove any part in parts { part.change == other }
+  a = parts.find_where(part => part.change == one) else return
+  b = parts.find_where(part => part.change == other) else return
+  first = min(a, b)
+  second = max(a, b)
+  prove all_made(features, [first, second], index)
+  if tier_of(features, [first, second]) is some(tier) {
+    prove is_pair(features, first, second, tier)
+  }
+}
+
+spec fn has_every_number(attributes: [Attribute], parts: [Part]) -> Bool {
+  every attribute in attributes {
+    if attribute.kind is :number(_) {
+      any part in parts { part.change == :lower(attribute.name) }
+        and any part in parts { part.change == :higher(attribute.name) }
+    }
+  }
 }
 
 // The miner only proposes changes. They're counted here by the same code that answers a request.
@@ -88,9 +165,12 @@ fn offer_of(catalog: Catalog, changes: [Change], remaining: [Size], from: Size) 
 // pad every offer and say nothing.
 fn possible_parts(catalog: Catalog, remaining: [Size], from: Size) -> List<Part> {
   claim every part in result { part.is_of(catalog) }
+  claim has_every_number(catalog.attributes, result)
 
   var parts = List<Part>()
   for column, attribute in catalog.attributes {
+    invariant has_every_number(catalog.attributes[..column], parts)
+
     if attribute.kind is :number(_) {
       parts.push(Part { column, change: :lower(attribute.name) })
       parts.push(Part { column, change: :higher(attribute.name) })

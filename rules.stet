@@ -96,6 +96,50 @@ internal spec fn are_counted(
   }
 }
 
+// Whether the offers are what a buyer is owed, given that a remaining item makes these two changes.
+// If both move a number, there's an offer unless they're losses, and a gain with a loss means that
+// the first offer has both too.
+internal spec fn do_justice_to(
+  catalog: Catalog,
+  offers: [Offer],
+  one: Change,
+  other: Change,
+) -> Bool {
+  if one == other or one is not :lower(_) | :higher(_) or other is not :lower(_) | :higher(_) {
+    return true
+  }
+
+  if is_gain(catalog, one) and is_loss(catalog, other) {
+    return offers.size > 0
+      and any change in offers[0].changes { is_gain(catalog, change) }
+      and any change in offers[0].changes { is_loss(catalog, change) }
+  }
+
+  is_loss(catalog, one) or offers.size > 0
+}
+
+// Whether these are fit to be the offers at `from`: few enough, counted, and there when they're
+// owed.
+internal spec fn are_offers(
+  catalog: Catalog,
+  offers: [Offer],
+  limit: Int,
+  requests: [Request],
+  from: Int,
+) -> Bool {
+  offers.size <= limit
+    and are_counted(catalog, offers, requests, from)
+    and every to in 0..catalog.items.size {
+      every one: Change {
+        every other: Change {
+          if limit > 0 and is_answer(catalog, requests, [one, other], from, to) {
+            do_justice_to(catalog, offers, one, other)
+          }
+        }
+      }
+    }
+}
+
 internal spec fn makes(catalog: Catalog, change: Change, from: Int, to: Int) -> Bool {
   column = column_of(catalog, change) else return false
   before = value_at(catalog, from, column)

@@ -4,7 +4,7 @@ import ./catalog { Catalog }
 import ./change { Change, narrow }
 import ./offer { Offer, offers_among }
 import ./request { Explanation, Request, RequestError }
-import ./rules { are_counted, count_remaining, honors, is_answer, is_askable, one_more_request }
+import ./rules { are_offers, count_remaining, honors, is_answer, is_askable, one_more_request }
 import ./wording { change_for }
 
 // Copying a session doesn't copy the catalog's items, so keep a copy to undo a step.
@@ -59,7 +59,10 @@ pub fn Session.ask(edit self, changes: [Change]) -> Step fails RequestError {
 
   claim succeeds == is_askable(catalog, changes)
   claim identical(@catalog, catalog) and @max_offers == old @max_offers
-  claim if succeeds { are_counted(catalog, result.offers, @requests, @position) }
+  claim if succeeds {
+    are_offers(catalog, result.offers, @max_offers, @requests, @position)
+  }
+
   claim if succeeds { identical(result.item, catalog.items[@position]) }
 
   // The item stays only when no other satisfies the request, and then nothing changes.
@@ -113,7 +116,7 @@ pub fn Session.ask(edit self, changes: [Change]) -> Step fails RequestError {
 // Returns the trade-offs that the remaining items make. Each step includes these, so this is mainly
 // for the first item.
 pub fn Session.offers(self) -> List<Offer> {
-  claim result.size <= @max_offers and are_counted(@catalog, result, @requests, @position)
+  claim are_offers(@catalog, result, @max_offers, @requests, @position)
 
   offers = offers_among(@catalog, @remaining(), @position, @max_offers)
   spec all = range_list(0, @catalog.items.size)
