@@ -40,6 +40,7 @@ CatalogError is Shown {
 
 pub fn Catalog.new(take attributes: List<Attribute>, take items: List<Item>) -> Catalog
     fails CatalogError {
+  claim terminates
   claim if succeeds {
     identical(result.attributes, old attributes) and identical(result.items.value, old items)
   }
@@ -134,14 +135,20 @@ pub proof fn closer_is_never_farther(catalog: Catalog, from: Size, near: Size, f
 
   claim catalog.distance(from, near) <= catalog.distance(from, far)
 
+  catalog.ruler.measures(catalog.attributes, items, from, near)
+  catalog.ruler.measures(catalog.attributes, items, from, far)
   catalog.ruler.keeps_order(catalog.attributes, items, items[from], items[near], items[far])
 }
 
 // Returns where an attribute's value is among each item's values.
 pub fn Catalog.column(self, name: Str) -> Size? {
+  claim if result is some(column) { column < @attributes.size }
+
   @attributes.find_where(attribute => attribute.name == name)
 }
 
 internal fn Catalog.value(self, position: Size, column: Size) -> read Value {
+  require position < @items.size, column < @attributes.size
+
   @items[position].values[column]
 }

@@ -1,7 +1,7 @@
 // The ways that one item can differ from another, and which items differ in a given way.
 import ./attribute { Attribute, Value, rise }
 import ./catalog { Catalog }
-import ./rules { is_change, makes, one_more_change, satisfies }
+import ./rules { are_in, is_change, makes, one_more_change, satisfies }
 
 // Each case names an attribute. `lower` and `higher` are for numbers. `to` is for a choice, and
 // gives the label that's wanted, as in `:to("brand", "Acme")`.
@@ -43,6 +43,8 @@ fn differ(attribute: Attribute, a: Value, b: Value) -> Bool {
 }
 
 internal fn makes_in(catalog: Catalog, column: Size, change: Change, from: Size, to: Size) -> Bool {
+  require column < catalog.attributes.size
+  require from < catalog.items.size, to < catalog.items.size
   claim if catalog.column(change.attribute()) == column {
     result == makes(catalog, change, from, to)
   }
@@ -57,6 +59,7 @@ internal fn narrow(
   changes: [Change],
   from: Size,
 ) -> List<Size> {
+  proved require from < catalog.items.size and are_in(catalog, candidates)
   claim result == candidates.filter(to => satisfies(catalog, changes, from, to))
 
   var left = copy candidates
@@ -64,7 +67,10 @@ internal fn narrow(
     invariant left == candidates.filter(to => satisfies(catalog, changes[..at], from, to))
 
     column = catalog.column(change.attribute()) else return []
+    spec before = left
+    prove column < catalog.attributes.size and are_in(catalog, before)
     left.retain(to => makes_in(catalog, column, change, from, to))
+    prove left == before.filter(to => makes(catalog, change, from, to))
     proof one_more_change(catalog, candidates, changes[..at], change, from)
   }
 

@@ -3,6 +3,9 @@
 
 pub module
 
+// A panic would crash the program that calls this package, so each one has to be ruled out.
+must not panic
+
 import ./attribute
 import ./catalog
 import ./change

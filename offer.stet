@@ -4,7 +4,7 @@ import ./attribute { Attribute }
 import ./catalog { Catalog }
 import ./change { Change, makes_in, narrow }
 import ./mining { Feature, all_made, choose_bundles, has_pair, is_pair, tier_of }
-import ./rules { do_justice_to, is_gain, is_loss, is_offerable, makes, satisfies, suits }
+import ./rules { are_in, do_justice_to, is_gain, is_loss, is_offerable, makes, satisfies, suits }
 import ./wording { appeal, describe }
 
 // `count` is how many of the remaining items make all of the changes. To take an offer, ask for its
@@ -47,6 +47,7 @@ internal fn offers_among(
   from: Size,
   limit: Size,
 ) -> List<Offer> {
+  proved require from < catalog.items.size and are_in(catalog, remaining)
   claim result.size <= limit
   claim every offer in result {
     is_offerable(catalog, offer.changes)
@@ -151,6 +152,7 @@ spec fn has_every_number(attributes: [Attribute], parts: [Part]) -> Bool {
 
 // The miner only proposes changes. They're counted here by the same code that answers a request.
 fn offer_of(catalog: Catalog, changes: [Change], remaining: [Size], from: Size) -> Offer {
+  proved require from < catalog.items.size and are_in(catalog, remaining)
   proved require is_offerable(catalog, changes)
   proved require any to in remaining { satisfies(catalog, changes, from, to) }
   claim result.changes == changes
@@ -164,6 +166,7 @@ fn offer_of(catalog: Catalog, changes: [Change], remaining: [Size], from: Size) 
 // For a choice, this names one label. "Different brand" is true of nearly every item, so it would
 // pad every offer and say nothing.
 fn possible_parts(catalog: Catalog, remaining: [Size], from: Size) -> List<Part> {
+  proved require from < catalog.items.size and are_in(catalog, remaining)
   claim every part in result { part.is_of(catalog) }
   claim has_every_number(catalog.attributes, result)
 
@@ -184,6 +187,9 @@ fn possible_parts(catalog: Catalog, remaining: [Size], from: Size) -> List<Part>
 
 // Of labels that are equally common, this returns the one that comes first in the catalog.
 fn commonest_other_label(catalog: Catalog, column: Size, remaining: [Size], from: Size) -> Text? {
+  proved require from < catalog.items.size and are_in(catalog, remaining)
+  proved require column < catalog.attributes.size
+
   current = catalog.value(from, column)
   var counts = Map<Text, Int>()
   for position in remaining {
@@ -191,10 +197,11 @@ fn commonest_other_label(catalog: Catalog, column: Size, remaining: [Size], from
     if value is :label(label) and value != current { counts.increment(label) }
   }
 
-  counts.entry_list().min_by(entry => -entry.value)?.key
+  counts.entry_list().max_by(entry => entry.value)?.key
 }
 
 fn features_of(catalog: Catalog, parts: [Part], remaining: [Size], from: Size) -> List<Feature> {
+  proved require from < catalog.items.size and are_in(catalog, remaining)
   proved require every part in parts { part.is_of(catalog) }
   claim are_features(result, catalog, parts, remaining, from)
 

@@ -1,7 +1,7 @@
 // What a buyer asks for, and the reasons that it may be refused or go unmet.
 import ./catalog { Catalog }
 import ./change { Change, narrow }
-import ./rules { is_askable }
+import ./rules { are_in, is_askable, is_request }
 import ./wording { describe }
 
 // A request is measured from the item that the buyer was looking at, for as long as it stands. So
@@ -36,6 +36,7 @@ RequestError is Shown {
 
 internal fn Request.new(catalog: Catalog, changes: [Change], from: Size) -> Request
     fails RequestError {
+  proved require from < catalog.items.size
   claim succeeds == is_askable(catalog, changes)
   claim if succeeds { result.changes == changes and result.from == from }
 
@@ -65,6 +66,8 @@ Explanation is Shown {
 
 // Explains a request that none of the other items satisfies.
 internal fn Request.explain(self, catalog: Catalog, others: [Size]) -> Explanation {
+  proved require is_request(catalog, self) and are_in(catalog, others)
+
   unmet = @changes.first_where(change => narrow(catalog, others, [change], @from).is_empty())
   change = unmet else {
     text = "no other item fits all of \"{describe(catalog, @changes)}\" at once"

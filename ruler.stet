@@ -40,13 +40,15 @@ pub fn Ruler.new(attributes: [Attribute], items: [Item]) -> Ruler {
 
 // Divides and rounds up. If there's nothing to share among, the share is 0.
 fn share_of(whole: i128, count: i128) -> i128 {
-  claim if whole >= 0 and count >= 0 { result == rounded_up(whole, count) }
+  proved require 0 <= whole <= 1 << 121 and 0 <= count <= 1 << 121
+  claim result == rounded_up(whole, count)
 
   if count == 0 { 0 } else { (whole + count - 1) / count }
 }
 
 // Returns how far a column's greatest number is above its least, or 0 if it has no numbers.
 fn span_of(column: Size, items: [Item]) -> i128 {
+  proved require every item in items { column < item.values.size }
   claim result == range_of(items, column)
 
   numbers = items.filter_map(item => if item.values[column] is :number(n) { some(n) } else { none })
@@ -56,12 +58,15 @@ fn span_of(column: Size, items: [Item]) -> i128 {
 }
 
 pub fn Ruler.distance(self, a: Item, b: Item) -> Int {
+  proved require @can_measure(a, b)
   claim result == @rounded(a, b)
 
   var total: i128 = 0
   for column, part in @parts {
     invariant total == @total(a, b, column)
 
+    prove 0 <= @total(a, b, column + 1) <= 1 << 121
+    prove @total(a, b, column + 1) == total + @added(a, b, column)
     total += part.between(a.values[column], b.values[column])
   }
 
@@ -69,6 +74,8 @@ pub fn Ruler.distance(self, a: Item, b: Item) -> Int {
 }
 
 fn Part.between(self, a: Value, b: Value) -> i128 {
+  proved require @can_measure(a, b)
+
   if a is :number(from) and b is :number(to) {
     // per_unit was rounded up, which mustn't put a number farther away than an unknown value.
     return min(@per_unit * rise(from, to).abs(), @whole)

@@ -33,6 +33,15 @@ internal spec fn is_word_of(attribute: Attribute, word: Str) -> Bool {
   attribute.kind is :number(scale) and (word == scale.lower_word or word == scale.higher_word)
 }
 
+internal spec fn are_in(catalog: Catalog, positions: [Size]) -> Bool {
+  every position in positions { position < catalog.items.size }
+}
+
+// Whether a request could have been made in this catalog.
+internal spec fn is_request(catalog: Catalog, request: Request) -> Bool {
+  request.from < catalog.items.size and is_askable(catalog, request.changes)
+}
+
 // Whether the item at `to` makes all of the changes from the item at `from`.
 internal spec fn satisfies(catalog: Catalog, changes: [Change], from: Int, to: Int) -> Bool {
   every change in changes { makes(catalog, change, from, to) }

@@ -4,7 +4,9 @@ import ./catalog { Catalog }
 import ./change { Change, narrow }
 import ./offer { Offer, offers_among }
 import ./request { Explanation, Request, RequestError }
-import ./rules { are_offers, count_remaining, honors, is_answer, is_askable, one_more_request }
+import ./rules {
+  are_in, are_offers, is_request, count_remaining, honors, is_answer, is_askable, one_more_request,
+}
 import ./wording { change_for }
 
 // Copying a session doesn't copy the catalog's items, so keep a copy to undo a step.
@@ -17,6 +19,7 @@ pub type Session {
   pub readonly max_offers: Size,
 }
   claim @position < @catalog.items.size
+  claim every request in @requests { is_request(@catalog, request) }
   claim honors(@catalog, @requests, @position)
 
 pub data Step {
@@ -57,6 +60,7 @@ pub fn Session.ask(edit self, changes: [Change]) -> Step fails RequestError {
   spec from = old @position
   spec earlier = old @requests
 
+  claim terminates
   claim succeeds == is_askable(catalog, changes)
   claim identical(@catalog, catalog) and @max_offers == old @max_offers
   claim if succeeds {
@@ -148,6 +152,8 @@ pub fn Session.remaining(self) -> List<Size> {
 // candidates that then do. Working back from the newest finds both in one pass.
 fn honor_newest(catalog: Catalog, candidates: [Size], requests: [Request]) -> (Size, List<Size>) {
   require not candidates.is_empty()
+  proved require are_in(catalog, candidates)
+  proved require every request in requests { is_request(catalog, request) }
   claim result.0 <= requests.size and not result.1.is_empty()
   claim every to: Size {
     result.1.has(to) == (candidates.has(to) and honors(catalog, requests[result.0..], to))
@@ -186,6 +192,7 @@ fn Session.others(self) -> List<Size> {
 // Of candidates that are equally near, this returns the first.
 fn nearest(catalog: Catalog, candidates: [Size], from: Size) -> Size {
   require not candidates.is_empty()
+  proved require from < catalog.items.size and are_in(catalog, candidates)
   claim candidates.has(result)
   claim every other in candidates {
     catalog.distance(from, result) <= catalog.distance(from, other)

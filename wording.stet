@@ -2,7 +2,7 @@
 import ./attribute { Attribute, Scale }
 import ./catalog { Catalog }
 import ./change { Change }
-import ./rules { is_gain, is_loss }
+import ./rules { is_gain, is_loss, suits }
 
 // How a buyer would feel about a change, going by its attribute's `better`.
 internal type Appeal = gain | loss | neutral
@@ -26,6 +26,8 @@ fn scale_of(catalog: Catalog, change: Change) -> read Scale? {
 // Words a bundle with its losses after the other comparatives, and any changes that have no such
 // word at the end, as in "cheaper and smaller but slower, with brand Acme".
 internal fn describe(catalog: Catalog, changes: [Change]) -> Text {
+  proved require every change in changes { suits(catalog, change) }
+
   var wanted = List<Text>(), losses = List<Text>(), details = List<Text>()
   for change in changes {
     word = word_for(catalog, change)
@@ -44,6 +46,8 @@ internal fn describe(catalog: Catalog, changes: [Change]) -> Text {
 }
 
 fn word_for(catalog: Catalog, change: Change) -> Text {
+  proved require suits(catalog, change)
+
   match change {
     :lower(_) => scale_of(catalog, change)?.lower_word else panic("only a number is lowered")
     :higher(_) => scale_of(catalog, change)?.higher_word else panic("only a number is raised")

@@ -37,6 +37,31 @@ internal spec fn Ruler.total(self, a: Item, b: Item, count: Int) -> Int {
   range_list(0, count).sum(column => @added(a, b, column))
 }
 
+// Whether every number on the way to these items' distance fits in an i128.
+internal spec fn Ruler.can_measure(self, a: Item, b: Item) -> Bool {
+  a.values.size == @parts.size
+    and b.values.size == @parts.size
+    and every column, part in @parts { part.can_measure(a.values[column], b.values[column]) }
+    and every count in 0..=@parts.size { 0 <= @total(a, b, count) <= 1 << 121 }
+}
+
+spec fn Part.can_measure(self, a: Value, b: Value) -> Bool {
+  if a is :number(from) and b is :number(to) {
+    0 <= @per_unit * (to.units - from.units).abs() <= 1 << 122
+  } else {
+    true
+  }
+}
+
+// The first few weights' grains are never much more than the farthest distance.
+proof fn grains_fit(attributes: [Attribute], count: Int) {
+  require attributes.size <= 1 << 56, 0 <= count <= attributes.size
+  claim 0 <= weight_of(attributes[..count]) <= weight_of(attributes) <= 1 << 119
+  claim 0 <= per_weight_of(attributes) * weight_of(attributes[..count]) <= 1 << 121
+
+  sum_bounds(attributes, attribute => attribute.weight.units, 0, 1 << 63)
+}
+
 // Dividing twice and rounding up each time overshoots by less than the weight and the difference.
 proof fn rounding_is_slight(all: Int, total: Int, weight: Int, range: Int, difference: Int) {
   require all >= 0, total > 0, weight >= 0, range > 0, 0 <= difference <= range
@@ -46,6 +71,7 @@ proof fn rounding_is_slight(all: Int, total: Int, weight: Int, range: Int, diffe
   spec exact = all * weight * difference / (total * range)
   claim exact <= per_unit * difference <= exact + weight + difference + 1
   claim exact <= per_weight * weight
+  claim per_unit * difference <= per_weight * weight + range
 
   prove all * weight <= per_weight * weight * total <= (all + total) * weight
   prove all * weight <= per_unit * range * total <= (all + total) * weight + range * total
@@ -72,7 +98,14 @@ proof fn one_column(
   spec exact = weighted_gap(attributes, items, column, items[a], items[b])
   claim 0 <= exact <= added <= exact + (1 << 65)
   claim added <= per_weight_of(attributes) * attributes[column].weight.units
+  claim if attributes.size <= 1 << 56 {
+    ruler.parts[column].can_measure(value_in(items[a], column), value_in(items[b], column))
+  }
 
+  if attributes.size <= 1 << 56 { grains_fit(attributes, attributes.size) }
+  prove attributes[column].weight.units <= weight_of(attributes)
+  prove per_weight_of(attributes) * attributes[column].weight.units
+    <= per_weight_of(attributes) * weight_of(attributes)
   range = range_of(items, column)
   (part, whole) = gap(value_in(items[a], column), value_in(items[b], column), range)
   prove 0 <= range < 1 << 64
@@ -115,9 +148,23 @@ proof fn first_columns(
 
 internal proof fn Ruler.measures(self, attributes: [Attribute], items: [Item], a: Int, b: Int) {
   require @is_for(attributes, items), 0 <= a < items.size, 0 <= b < items.size
+  require attributes.size <= 1 << 56, every item in items { item.values.size == attributes.size }
   claim is_mean_gap(@rounded(items[a], items[b]), attributes, items, items[a], items[b])
+  claim @can_measure(items[a], items[b])
 
   first_columns(self, attributes, items, a, b, attributes.size)
+  prove every column, part in @parts {
+    part.can_measure(items[a].values[column], items[b].values[column])
+  } by {
+    one_column(self, attributes, items, a, b, column)
+  }
+
+  prove every count in 0..=attributes.size {
+    0 <= @total(items[a], items[b], count) <= 1 << 121
+  } by {
+    first_columns(self, attributes, items, a, b, count)
+    grains_fit(attributes, count)
+  }
 }
 
 internal spec fn Ruler.rounded(self, a: Item, b: Item) -> Int {
