@@ -1,10 +1,63 @@
-// What the claims mean by "satisfies". None of this is compiled, and it's kept apart from the code
-// that it checks, so that one slip can't change both.
+// What the claims mean by a step, by "satisfies" and by an offer. None of this is compiled, and
+// it's kept apart from the code that it checks, so that one slip can't change both.
 import ./attribute { Attribute, Better, Item, Value }
 import ./catalog { Catalog }
 import ./change { Change }
 import ./offer { Offer }
 import ./request { Request }
+import ./session { Session, Step }
+
+// Whether asking for these changes may take a session from `before` to `after`, with this step.
+internal spec fn is_step(before: Session, changes: [Change], step: Step, after: Session) -> Bool {
+  identical(after.catalog, before.catalog)
+    and after.max_offers == before.max_offers
+    and identical(step.item, after.catalog.items[after.position])
+    and are_offers(after.catalog, step.offers, after.max_offers, after.requests, after.position)
+    and if step.explanation is none {
+      is_move(before, changes, step.dropped, after)
+    } else {
+      is_stay(before, changes, step.dropped, after)
+    }
+}
+
+// The item stays only when no other satisfies the request, and then nothing changes.
+spec fn is_stay(before: Session, changes: [Change], dropped: [Request], after: Session) -> Bool {
+  identical(after, before) and dropped.is_empty() and every other in 0..before.catalog.items.size {
+    not is_answer(before.catalog, [], changes, before.position, other)
+  }
+}
+
+spec fn is_move(before: Session, changes: [Change], dropped: [Request], after: Session) -> Bool {
+  catalog = before.catalog
+  from = before.position
+  earlier = before.requests
+
+  // The oldest requests are handed back, and the rest stand along with this one.
+  after.requests.last() is some(last)
+    and last.changes == changes
+    and last.from == from
+    and dropped + after.requests[..after.requests.size - 1] == earlier
+    // The new item satisfies those, and is the first of the nearest that do.
+    and is_answer(catalog, earlier[dropped.size..], changes, from, after.position)
+    and every other in 0..catalog.items.size {
+      if is_answer(catalog, earlier[dropped.size..], changes, from, other) {
+        (catalog.distance(from, after.position), after.position)
+          <= (catalog.distance(from, other), other)
+      }
+    }
+    // With one fewer dropped, no item would have done.
+    and every other in 0..catalog.items.size {
+      dropped.is_empty()
+        or not is_answer(catalog, earlier[dropped.size - 1..], changes, from, other)
+    }
+}
+
+// Whether both items have a number in this column, and the second's is less.
+internal spec fn went_down(from: Item, to: Item, column: Int) -> Bool {
+  from.values.get(column) is some(:number(was))
+    and to.values.get(column) is some(:number(now))
+    and now < was
+}
 
 // Whether an item has one value for each attribute, of that attribute's kind or else unknown.
 internal spec fn fits(item: Item, attributes: [Attribute]) -> Bool {

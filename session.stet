@@ -5,7 +5,8 @@ import ./change { Change, narrow }
 import ./offer { Offer, offers_among }
 import ./request { Explanation, Request, RequestError }
 import ./rules {
-  are_in, are_offers, is_request, count_remaining, honors, is_answer, is_askable, one_more_request,
+  are_in, are_offers, is_request, count_remaining, honors, is_answer, is_askable, is_step,
+  is_word_of, went_down, one_more_request,
 }
 import ./wording { change_for }
 
@@ -49,6 +50,28 @@ pub fn Session.item(self) -> read Item { @catalog.items[@position] }
 
 // Asks for one change by its word, such as "cheaper".
 pub fn Session.say(edit self, word: Str) -> Step fails RequestError {
+  spec before = old self
+
+  claim terminates
+  claim succeeds == any attribute in before.catalog.attributes { is_word_of(attribute, word) }
+  claim if fails { identical(self, before) }
+  claim every attribute in before.catalog.attributes {
+    if succeeds and attribute.kind is :number(scale) {
+      if word == scale.lower_word { is_step(before, [:lower(attribute.name)], result, self) }
+        and if word == scale.higher_word {
+          is_step(before, [:higher(attribute.name)], result, self)
+        }
+    }
+  }
+
+  // A buyer who says "cheaper" is never moved to an item that costs as much, or has no price.
+  claim every column, attribute in before.catalog.attributes {
+    if succeeds and result.explanation is none and attribute.kind is :number(scale) {
+      if word == scale.lower_word { went_down(before.item(), result.item, column) }
+        and if word == scale.higher_word { went_down(result.item, before.item(), column) }
+    }
+  }
+
   change = change_for(@catalog.attributes, word) else fail :unknown_word(word)
   @ask([change])
 }
@@ -56,51 +79,9 @@ pub fn Session.say(edit self, word: Str) -> Step fails RequestError {
 // Moves to the most similar item that makes all of these changes, and that honors the earlier
 // requests. While no item does, the oldest of those is dropped.
 pub fn Session.ask(edit self, changes: [Change]) -> Step fails RequestError {
-  spec catalog = old @catalog
-  spec from = old @position
-  spec earlier = old @requests
-
   claim terminates
-  claim succeeds == is_askable(catalog, changes)
-  claim identical(@catalog, catalog) and @max_offers == old @max_offers
-  claim if succeeds {
-    are_offers(catalog, result.offers, @max_offers, @requests, @position)
-  }
-
-  claim if succeeds { identical(result.item, catalog.items[@position]) }
-
-  // The item stays only when no other satisfies the request, and then nothing changes.
-  claim if fails { identical(self, old self) }
-  claim if succeeds and result.explanation is not none {
-    identical(self, old self)
-      and result.dropped.is_empty()
-      and every other in 0..catalog.items.size { not is_answer(catalog, [], changes, from, other) }
-  }
-
-  // Otherwise, the oldest requests are handed back, and the rest stand along with this one.
-  claim if succeeds and result.explanation is none {
-    @requests.last() is some(last)
-      and last.changes == changes
-      and last.from == from
-      and result.dropped + @requests[..@requests.size - 1] == earlier
-  }
-
-  // The new item satisfies those, and no item that does is nearer.
-  claim if succeeds and result.explanation is none {
-    is_answer(catalog, earlier[result.dropped.size..], changes, from, @position)
-      and every other in 0..catalog.items.size {
-        if is_answer(catalog, earlier[result.dropped.size..], changes, from, other) {
-          catalog.distance(from, @position) <= catalog.distance(from, other)
-        }
-      }
-  }
-
-  // With one fewer dropped, no item would have done.
-  claim if succeeds and not result.dropped.is_empty() {
-    every other in 0..catalog.items.size {
-      not is_answer(catalog, earlier[result.dropped.size - 1..], changes, from, other)
-    }
-  }
+  claim succeeds == is_askable(old @catalog, changes)
+  claim if succeeds { is_step(old self, changes, result, self) } else { identical(self, old self) }
 
   latest = Request.new(@catalog, changes, @position)
   candidates = narrow(@catalog, @others(), changes, @position)
@@ -189,14 +170,14 @@ fn Session.others(self) -> List<Size> {
     .filter(other => other != @position)
 }
 
-// Of candidates that are equally near, this returns the first.
+// Of candidates that are equally near, this returns the one that comes first in the catalog.
 fn nearest(catalog: Catalog, candidates: [Size], from: Size) -> Size {
   require not candidates.is_empty()
   proved require from < catalog.items.size and are_in(catalog, candidates)
   claim candidates.has(result)
   claim every other in candidates {
-    catalog.distance(from, result) <= catalog.distance(from, other)
+    (catalog.distance(from, result), result) <= (catalog.distance(from, other), other)
   }
 
-  candidates.min_by(to => catalog.distance(from, to)) else panic("there's a candidate")
+  candidates.min_by(to => (catalog.distance(from, to), to)) else panic("there's a candidate")
 }
