@@ -4,6 +4,7 @@ import ./attribute { Attribute }
 import ./catalog { Catalog }
 import ./change { Change, makes_in, narrow }
 import ./mining { Feature, all_made, choose_bundles, has_pair, is_pair, tier_of }
+import ./phrases { phrase }
 import ./rules { are_in, do_justice_to, is_gain, is_loss, is_offerable, makes, satisfies, suits }
 import ./wording { appeal, describe }
 
@@ -51,6 +52,7 @@ internal fn offers_among(
   claim result.size <= limit
   claim every offer in result {
     is_offerable(catalog, offer.changes)
+      and offer.text == phrase(catalog, offer.changes)
       and offer.count > 0
       and offer.count == remaining.count(to => satisfies(catalog, offer.changes, from, to))
   }
@@ -155,7 +157,7 @@ fn offer_of(catalog: Catalog, changes: [Change], remaining: [Size], from: Size) 
   proved require from < catalog.items.size and are_in(catalog, remaining)
   proved require is_offerable(catalog, changes)
   proved require any to in remaining { satisfies(catalog, changes, from, to) }
-  claim result.changes == changes
+  claim result.changes == changes and result.text == phrase(catalog, changes)
   claim result.count > 0
     and result.count == remaining.count(to => satisfies(catalog, result.changes, from, to))
 

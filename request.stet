@@ -1,7 +1,7 @@
 // What a buyer asks for, and the reasons that it may be refused or go unmet.
 import ./catalog { Catalog }
 import ./change { Change, narrow }
-import ./rules { are_in, is_askable, is_request }
+import ./rules { are_in, explains, is_askable, is_possible, is_request }
 import ./wording { describe }
 
 // A request is measured from the item that the buyer was looking at, for as long as it stands. So
@@ -38,7 +38,9 @@ internal fn Request.new(catalog: Catalog, changes: [Change], from: Size) -> Requ
     fails RequestError {
   proved require from < catalog.items.size
   claim succeeds == is_askable(catalog, changes)
-  claim if succeeds { result.changes == changes and result.from == from }
+  claim if succeeds {
+    result.changes == changes and result.from == from and is_request(catalog, result)
+  }
 
   if changes.is_empty() { fail :no_changes }
   for change in changes {
@@ -67,6 +69,8 @@ Explanation is Shown {
 // Explains a request that none of the other items satisfies.
 internal fn Request.explain(self, catalog: Catalog, others: [Size]) -> Explanation {
   proved require is_request(catalog, self) and are_in(catalog, others)
+  proved require every to in 0..catalog.items.size { others.has(to) == (to != @from) }
+  claim explains(catalog, @changes, @from, result)
 
   unmet = @changes.first_where(change => narrow(catalog, others, [change], @from).is_empty())
   change = unmet else {

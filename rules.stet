@@ -4,7 +4,8 @@ import ./attribute { Attribute, Better, Item, Value }
 import ./catalog { Catalog }
 import ./change { Change }
 import ./offer { Offer }
-import ./request { Request }
+import ./phrases { phrase }
+import ./request { Explanation, Request }
 import ./session { Session, Step }
 
 // Whether asking for these changes may take a session from `before` to `after`, with this step.
@@ -13,6 +14,7 @@ internal spec fn is_step(before: Session, changes: [Change], step: Step, after: 
     and after.max_offers == before.max_offers
     and identical(step.item, after.catalog.items[after.position])
     and are_offers(after.catalog, step.offers, after.max_offers, after.requests, after.position)
+    and if step.explanation is some(why) { explains(before.catalog, changes, before.position, why) }
     and if step.explanation is none {
       is_move(before, changes, step.dropped, after)
     } else {
@@ -25,6 +27,53 @@ spec fn is_stay(before: Session, changes: [Change], dropped: [Request], after: S
   identical(after, before) and dropped.is_empty() and every other in 0..before.catalog.items.size {
     not is_answer(before.catalog, [], changes, before.position, other)
   }
+}
+
+// Whether the reason names the first change that no other item makes, or else says that there's no
+// such change, and the words say the same.
+internal spec fn explains(
+  catalog: Catalog,
+  changes: [Change],
+  from: Size,
+  why: Explanation,
+) -> Bool {
+  match why.reason {
+    :not_together => {
+      every change in changes { is_possible(catalog, change, from) }
+        and why.text == `no other item fits all of "` + phrase(catalog, changes) + `" at once`
+    }
+    :no_item(change) => {
+      is_first_unmet(catalog, changes, from, change)
+        and not lacks_value(catalog, change, from)
+        and why.text == `no other item fits "` + phrase(catalog, [change]) + `"`
+    }
+    :unknown_value(change) => {
+      is_first_unmet(catalog, changes, from, change)
+        and lacks_value(catalog, change, from)
+        and why.text
+          == catalog.items[from].id + " has no known " + name_in(change) + " to compare with"
+    }
+  }
+}
+
+spec fn is_first_unmet(catalog: Catalog, changes: [Change], from: Int, change: Change) -> Bool {
+  any at in 0..changes.size {
+    changes[at] == change
+      and not is_possible(catalog, change, from)
+      and every earlier in 0..at { is_possible(catalog, changes[earlier], from) }
+  }
+}
+
+// Whether some other item makes this change.
+internal spec fn is_possible(catalog: Catalog, change: Change, from: Int) -> Bool {
+  any to in 0..catalog.items.size { to != from and makes(catalog, change, from, to) }
+}
+
+// Whether this change is measured from a value that the item doesn't have.
+spec fn lacks_value(catalog: Catalog, change: Change, from: Int) -> Bool {
+  change is not :to(_, _)
+    and column_of(catalog, change) is some(column)
+    and value_at(catalog, from, column) is :unknown
 }
 
 spec fn is_move(before: Session, changes: [Change], dropped: [Request], after: Session) -> Bool {
@@ -90,9 +139,12 @@ internal spec fn are_in(catalog: Catalog, positions: [Size]) -> Bool {
   every position in positions { position < catalog.items.size }
 }
 
-// Whether a request could have been made in this catalog.
+// Whether a request could have been made in this catalog, and its words say what and where.
 internal spec fn is_request(catalog: Catalog, request: Request) -> Bool {
-  request.from < catalog.items.size and is_askable(catalog, request.changes)
+  request.from < catalog.items.size
+    and is_askable(catalog, request.changes)
+    and request.text
+      == phrase(catalog, request.changes) + " (from " + catalog.items[request.from].id + ")"
 }
 
 // Whether the item at `to` makes all of the changes from the item at `from`.
@@ -142,8 +194,8 @@ spec fn better_way(catalog: Catalog, change: Change) -> Better {
   if catalog.attributes[column].kind is :number(scale) { scale.better } else { :neither }
 }
 
-// Whether each offer can be taken, and its count is how many items would answer it with no request
-// dropped, and isn't 0.
+// Whether each offer can be taken, says its changes, and its count is how many items would answer
+// it with no request dropped, and isn't 0.
 internal spec fn are_counted(
   catalog: Catalog,
   offers: [Offer],
@@ -152,6 +204,7 @@ internal spec fn are_counted(
 ) -> Bool {
   every offer in offers {
     is_offerable(catalog, offer.changes)
+      and offer.text == phrase(catalog, offer.changes)
       and offer.count > 0
       and offer.count == range_list(0, catalog.items.size)
         .count(to => is_answer(catalog, requests, offer.changes, from, to))
@@ -222,12 +275,14 @@ internal spec fn suits(catalog: Catalog, change: Change) -> Bool {
   }
 }
 
-spec fn column_of(catalog: Catalog, change: Change) -> Int? {
-  name = match change {
-    :lower(n) | :higher(n) | :same(n) | :different(n) | :to(n, _) => n
-  }
+internal spec fn column_of(catalog: Catalog, change: Change) -> Int? {
+  catalog.attributes.find_where(attribute => attribute.name == name_in(change))
+}
 
-  catalog.attributes.find_where(attribute => attribute.name == name)
+spec fn name_in(change: Change) -> [u8] {
+  match change {
+    :lower(name) | :higher(name) | :same(name) | :different(name) | :to(name, _) => name
+  }
 }
 
 spec fn value_at(catalog: Catalog, position: Int, column: Int) -> Value {

@@ -2,6 +2,7 @@
 import ./attribute { Attribute, Scale }
 import ./catalog { Catalog }
 import ./change { Change }
+import ./phrases { in_a_row, phrase, word_of, words_in }
 import ./rules { is_gain, is_loss, suits }
 
 // How a buyer would feel about a change, going by its attribute's `better`.
@@ -27,9 +28,14 @@ fn scale_of(catalog: Catalog, change: Change) -> read Scale? {
 // word at the end, as in "cheaper and smaller but slower, with brand Acme".
 internal fn describe(catalog: Catalog, changes: [Change]) -> Text {
   proved require every change in changes { suits(catalog, change) }
+  claim result == phrase(catalog, changes)
 
   var wanted = List<Text>(), losses = List<Text>(), details = List<Text>()
-  for change in changes {
+  for at, change in changes {
+    invariant wanted == words_in(catalog, changes[..at], :wanted)
+    invariant losses == words_in(catalog, changes[..at], :losses)
+    invariant details == words_in(catalog, changes[..at], :details)
+
     word = word_for(catalog, change)
     if appeal(catalog, change) == :loss {
       losses.push(word)
@@ -47,6 +53,7 @@ internal fn describe(catalog: Catalog, changes: [Change]) -> Text {
 
 fn word_for(catalog: Catalog, change: Change) -> Text {
   proved require suits(catalog, change)
+  claim result == word_of(catalog, change)
 
   match change {
     :lower(_) => scale_of(catalog, change)?.lower_word else panic("only a number is lowered")
@@ -58,6 +65,12 @@ fn word_for(catalog: Catalog, change: Change) -> Text {
 }
 
 fn listed(words: [Text]) -> Text? {
+  claim if result is some(text) {
+    words.size > 0 and text == in_a_row(words)
+  } else {
+    words.is_empty()
+  }
+
   last = try words.last()
   if words.size == 1 { last } else { "{words[..words.size - 1].join(", ")} and {last}" }
 }
