@@ -46,11 +46,20 @@ pub fn Attribute.number(
   min_change: Margin = 0,
   weight: Weight = 1,
 ) -> Attribute {
+  claim result.name == name and result.weight == weight
+  claim result.kind is :number(scale)
+    and scale.lower_word == lower_word
+    and scale.higher_word == higher_word
+    and scale.better == better
+    and scale.min_change == min_change
+
   Attribute { name, kind: :number(Scale { lower_word, higher_word, better, min_change }), weight }
 }
 
 // Describes an attribute whose values are labels in no order, such as a brand.
 pub fn Attribute.choice(name: Str, weight: Weight = 1) -> Attribute {
+  claim result.name == name and result.kind is :choice and result.weight == weight
+
   Attribute { name, kind: :choice, weight }
 }
 

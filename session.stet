@@ -46,7 +46,11 @@ pub fn Session.new(take catalog: Catalog, id: Str, max_offers: Size = 3) -> Sess
   Session { catalog, position, requests: [], max_offers }
 }
 
-pub fn Session.item(self) -> read Item { @catalog.items[@position] }
+pub fn Session.item(self) -> read Item {
+  claim identical(result, @catalog.items[@position])
+
+  @catalog.items[@position]
+}
 
 // Asks for one change by its word, such as "cheaper".
 pub fn Session.say(edit self, word: Str) -> Step fails RequestError {
