@@ -71,6 +71,8 @@ internal fn choose_bundles(features: [Feature], limit: Size) -> List<List<Size>>
     invariant if limit > 0 and at > 1 and has_pair(features, :fallback) { not chosen.is_empty() }
 
     while chosen.size < limit {
+      // Each search returns a bundle, and the first has nothing to steer clear of.
+      invariant every bundle in chosen { is_bundle(features, bundle.members) }
       invariant if chosen.is_empty() { is_undescribed(features, undescribed) }
       invariant if not chosen.is_empty() and has_pair(features, :trade_off) {
         tier_of(features, chosen[0].members) == :trade_off
@@ -159,13 +161,6 @@ fn Search.extend(edit self, makers: BitSet, room: Room) {
   }
 
   for next in @members[@members.size - 1] + 1..@features.size {
-    invariant if @is_first()
-        and @best is none
-        and @members.size == 1
-        and identical(makers, @features[@members[0]].makers) {
-      every second in @members[0] + 1..next { not is_pair(@features, @members[0], second, @tier) }
-    }
-
     @members.push(next)
     @consider(makers, room - 1)
     _ = @members.pop()
@@ -200,6 +195,8 @@ fn Search.consider(edit self, makers: BitSet, room: Room) {
 
   var shared = copy makers
   shared.retain_all(last.makers)
+
+  // So the item that the two sets have in common makes the whole bundle.
   prove every item: Int {
     if shared.has(item) { all_made(@features, @members, item) }
   }

@@ -129,10 +129,6 @@ proof fn pair_is_seen(
   }
 
   if not are_moves { return }
-  prove makes(catalog, one, from, remaining[index])
-    and makes(catalog, other, from, remaining[index])
-  prove any part in parts { part.change == one }
-  prove any part in parts { part.change == other }
   a = parts.find_where(part => part.change == one) else return
   b = parts.find_where(part => part.change == other) else return
   first = min(a, b)
@@ -213,7 +209,6 @@ fn features_of(catalog: Catalog, parts: [Part], remaining: [Size], from: Size) -
     invariant are_features(features, catalog, parts, remaining[..index], from)
 
     for member, part in parts {
-      invariant features.size == parts.size
       invariant every m, feature in features {
         change = parts[m].change
         (feature.appeal == :gain) == is_gain(catalog, change)

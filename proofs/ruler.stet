@@ -73,14 +73,8 @@ proof fn rounding_is_slight(all: Int, total: Int, weight: Int, range: Int, diffe
   claim exact <= per_weight * weight
   claim per_unit * difference <= per_weight * weight + range
 
-  prove all * weight <= per_weight * weight * total <= (all + total) * weight
   prove all * weight <= per_unit * range * total <= (all + total) * weight + range * total
-  prove all * weight * difference <= per_unit * difference * (total * range)
-  prove per_unit * difference * (total * range)
-    <= all * weight * difference + (weight * difference + range * difference) * total
   prove weight * difference * total <= weight * (total * range)
-  prove all * weight * difference < (exact + 1) * (total * range)
-  prove exact * (total * range) <= all * weight * difference
 }
 
 proof fn one_column(
@@ -102,14 +96,9 @@ proof fn one_column(
     ruler.parts[column].can_measure(value_in(items[a], column), value_in(items[b], column))
   }
 
-  if attributes.size <= 1 << 56 { grains_fit(attributes, attributes.size) }
   prove attributes[column].weight.units <= weight_of(attributes)
-  prove per_weight_of(attributes) * attributes[column].weight.units
-    <= per_weight_of(attributes) * weight_of(attributes)
   range = range_of(items, column)
   (part, whole) = gap(value_in(items[a], column), value_in(items[b], column), range)
-  prove 0 <= range < 1 << 64
-  prove 0 <= part <= whole
   if weight_of(attributes) > 0 and whole > 0 {
     rounding_is_slight(
       farthest * grains,
@@ -141,8 +130,6 @@ proof fn first_columns(
   if count > 0 {
     first_columns(ruler, attributes, items, a, b, count - 1)
     one_column(ruler, attributes, items, a, b, count - 1)
-    prove weight_of(attributes[..count])
-      == weight_of(attributes[..count - 1]) + attributes[count - 1].weight.units
   }
 }
 
@@ -189,14 +176,5 @@ internal proof fn Ruler.keeps_order(
 
   prove every column in 0..attributes.size {
     @added(from, near, column) <= @added(from, far, column)
-  } by {
-    range = range_of(items, column)
-    prove 0 <= range
   }
-
-  sum_le(
-    range_list(0, attributes.size),
-    column => @added(from, near, column),
-    column => @added(from, far, column),
-  )
 }
