@@ -11,6 +11,9 @@
 4. No item that satisfies the same requests is more like the one I was looking at.
 5. An offer's count is exactly how many of the remaining items make that trade-off, and is never zero.
 6. When I take an offer, I get what it said, and lose none of my requests.
+7. If a remaining item is better in one number and worse in another, my first offer has both a gain and a loss, unless I asked for no offers.
+8. The words that I read say just the changes that they stand for, and the reason that my item stayed is true.
+9. No catalog or request crashes the program that I'm using.
 
 ## Other rules
 - A request that no item satisfies isn't remembered, so it never costs a later one.

@@ -66,13 +66,33 @@ A `Step` has the `item`, its `offers`, the `dropped` requests, and an `explanati
 A step looks at every item. With 20 attributes, bench/main.stet averaged 2 ms a step for 10,000 items, 35 ms for 100,000, and 1.2 s in 660 MB for a million. At worst, the search for offers grows with the cube of the number of attributes.
 
 ## What's proved
-These hold for every catalog and every series of requests, of each call that returns:
-- `ask` moves to another item that satisfies the request, if there is one. If there isn't, it gives an explanation and changes nothing. It fails only for a request that's empty, names an unknown attribute or doesn't suit the attribute's kind, and then too it changes nothing.
+These hold for every catalog and every series of requests. The claims' terms are defined in rules.stet, similarity.stet and phrases.stet, apart from the code.
+
+**Starting**
+- `Catalog.new` keeps the attributes and items as given, in order. It fails exactly when an id, a name or a word is repeated, or an item's values don't fit.
+- `Session.new` starts at the item with that id, with no requests. It fails exactly when there's no such item.
+
+**Moving**
+- `ask` moves to another item that satisfies the request, if there is one. If there isn't, it gives an explanation and changes nothing. It fails exactly when a request is empty, names an unknown attribute or doesn't suit the attribute's kind, and then too it changes nothing.
+- `say` keeps every promise of `ask`, for the change that its word stands for. So "cheaper" never moves to an item that costs as much, or has no price. It fails exactly when no attribute has that word, and then changes nothing.
 - The dropped requests are the oldest ones, and all are reported. The new item satisfies the rest, and with one fewer dropped no other item would have done.
-- No item that satisfies the same requests is nearer, by `catalog.distance`.
-- Each offer's count is exactly how many remaining items make its changes.
-- If `ask` accepts one of the current offers, it moves and drops nothing.
+- No item that satisfies the same requests is nearer by `catalog.distance`, or as near and earlier in the catalog.
+- That distance is the weighted mean of the gaps, in trillionths. It's off by at most a half, for rounding, and a further 1/32,768 for each attribute. So items whose means differ by less than that may tie or swap. But an item that's at least as close in every attribute is never farther.
 
-That no offer has a count of zero is checked on every call.
+**Offers**
+- There are at most `max_offers`. Each is two or three changes that aren't all losses, and its count is exactly how many remaining items make them, which is never zero.
+- `ask` accepts any current offer, moves to an item that makes its changes, and drops nothing.
+- Unless `max_offers` is 0, there's an offer whenever a remaining item is lower or higher in two numbers and isn't worse in both. If one is better in one number and worse in another, the first offer has both a gain and a loss.
 
-The rest is only tested: the distance itself, ties, which bundles are offered and that `ask` accepts them, all against a slow model on random walks; and by examples, the wording, which reason an explanation gives, `say`'s lookup of a word, and what `Catalog.new` refuses. Nothing proves that a call can't panic.
+**Words**
+- The `text` of an offer or a request, standing or dropped, is the words for just its changes, with the losses after any "but". A request's also names the item where it was made.
+- An explanation names the first change that no other item makes, and blames an unknown value exactly when the current item has none to compare with. It says that the changes only fail together exactly when each is possible alone. Its `text` says the same.
+
+**Crashes**
+- No call panics, unless it runs out of memory or `catalog.distance` is given a position that isn't in the catalog. `Catalog.new`, `ask` and `say` always finish.
+
+## What's only tested
+- Against a slow model, on random walks through catalogs of up to six attributes of either kind: which bundles are offered and in what order, beyond the above; which label an offer names, and that one is offered at all; that no two offers have the same items; and how an offer, a request or an explanation prints, including an offer's "(12 items)".
+- By examples: which error a refused call gives, and its message; and that two items whose means are equal get the same distance, even half way between two trillionths.
+
+Speed and memory were only measured, and the demo and the benchmark have no proofs.
