@@ -123,6 +123,14 @@ test "a request that can't be met drops nothing, and isn't remembered" {
   expect texts(session.requests) == ["cheaper (from Work)"]
 }
 
+test "no request is dropped while the current item satisfies them all" {
+  var session = at("Work")
+  expect session.say("cheaper").item.id == "Go"
+  step = session.ask([each(Change.to("brand", "Bolt"), Change.same("brand"))])
+  expect texts(step.dropped).is_empty()
+  expect step.item.id == "Go" and step.explanation is not none
+}
+
 test "a copy of a session goes its own way" {
   var session = at("Pro")
   before = session
