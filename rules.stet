@@ -14,12 +14,22 @@ internal spec fn is_step(before: Session, changes: [Change], step: Step, after: 
     and after.max_offers == before.max_offers
     and identical(step.item, after.catalog.items[after.position])
     and are_offers(after.catalog, step.offers, after.max_offers, after.requests, after.position)
+    and if not step.dropped.is_empty() { not can_keep_all(before, changes) }
     and if step.explanation is some(why) { explains(before.catalog, changes, before.position, why) }
     and if step.explanation is none {
       is_move(before, changes, step.dropped, after)
     } else {
       is_stay(before, changes, step.dropped, after)
     }
+}
+
+// Whether any item at all, including the current one, satisfies a new request and every earlier
+// one. A buyer never loses a request while one does.
+spec fn can_keep_all(session: Session, changes: [Change]) -> Bool {
+  any position in 0..session.catalog.items.size {
+    satisfies(session.catalog, changes, session.position, position)
+      and honors(session.catalog, session.requests, position)
+  }
 }
 
 // The item stays only when no other satisfies the request, and then nothing changes.
