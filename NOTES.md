@@ -6,8 +6,8 @@
 
 ## Rules that must always hold
 1. The item that I'm moved to satisfies what I just asked for.
-2. If any other item satisfies it, I'm moved. If none does, my item and my requests stay as they were, and I'm told why.
-3. My earlier requests are dropped oldest first, and only while no other item satisfies them all along with the latest. I'm told of each one, and the new item satisfies the rest.
+2. If any other item satisfies it, I'm moved, unless only my current item satisfies it along with all my earlier requests. If I stay, I keep all of those, and I'm told why.
+3. My earlier requests are dropped oldest first, and only while no item, not even my current one, satisfies them all along with the latest. I'm told of each one, and the new item satisfies the rest.
 4. No item that satisfies the same requests is more like the one I was looking at.
 5. An offer's count is exactly how many of the remaining items make that trade-off, and is never zero.
 6. When I take an offer, I get what it said, and lose none of my requests.
@@ -16,12 +16,13 @@
 9. No catalog or request crashes the program that I'm using.
 
 ## Other rules
-- A request that no item satisfies isn't remembered, so it never costs a later one.
+- A request that no other item satisfies isn't remembered, so it never costs a later one.
 - A request of several changes is kept or dropped whole.
-- A request always looks for another item, even if the current one satisfies it, as with `:to` its own brand. An item that was seen earlier may come up again.
+- A request that the current item satisfies, such as `:to` its own brand, still moves to another item if that costs no earlier request. If it would cost one, the item stays, and the request stands with the others.
+- An item that was seen earlier may come up again.
 - An unknown value is never lower, higher, the same or different. From an item with one, only `:to` can be met on that attribute.
 - Two numbers that are less than `min_change` apart are the same.
-- An explanation names the first change that no other item makes, or else says that the changes only fail together.
+- When no other item satisfies a request, the explanation names the first change that none makes, or else says that the changes only fail together.
 - An offer is never all losses, and no two offers have just the same items.
 - A bundle without both a gain and a loss is offered only when no true trade-off has anything to add.
 - For a choice, an offer can name only the commonest label among the remaining items, other than the current item's.

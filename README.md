@@ -73,8 +73,10 @@ These hold for every catalog and every series of requests. The claims' terms are
 - `Session.new` starts at the item with that id, with no requests. It fails exactly when there's no such item.
 
 **Moving**
-- `ask` moves to another item that satisfies the request, if there is one. If there isn't, it gives an explanation and changes nothing. It fails exactly when a request is empty, names an unknown attribute or doesn't suit the attribute's kind, and then too it changes nothing.
+- `ask` moves to another item that satisfies the request, or else stays and gives an explanation. It stays in just two cases. If no other item satisfies the request, nothing changes. Otherwise, if only the current item satisfies it along with all the earlier requests, the request is added to those.
+- `ask` fails exactly when a request is empty, names an unknown attribute or doesn't suit the attribute's kind, and then it changes nothing.
 - `say` keeps every promise of `ask`, for the change that its word stands for. So "cheaper" never moves to an item that costs as much, or has no price. It fails exactly when no attribute has that word, and then changes nothing.
+- No request is dropped while any item, including the current one, satisfies them all.
 - The dropped requests are the oldest ones, and all are reported. The new item satisfies the rest, and with one fewer dropped no other item would have done.
 - No item that satisfies the same requests is nearer by `catalog.distance`, or as near and earlier in the catalog.
 - That distance is the weighted mean of the gaps, in trillionths. It's off by at most a half, for rounding, and a further 1/32,768 for each attribute. So items whose means differ by less than that may tie or swap. But an item that's at least as close in every attribute is never farther.
@@ -86,7 +88,7 @@ These hold for every catalog and every series of requests. The claims' terms are
 
 **Words**
 - The `text` of an offer or a request, standing or dropped, is the words for just its changes, with the losses after any "but". A request's also names the item where it was made.
-- An explanation names the first change that no other item makes, and blames an unknown value exactly when the current item has none to compare with. It says that the changes only fail together exactly when each is possible alone. Its `text` says the same.
+- When no other item satisfies a request, the explanation names the first change that none makes, and blames an unknown value exactly when the current item has none to compare with. It says that the changes only fail together exactly when each is possible alone. The reason is `:already_fits` exactly in the other case where the item stays. An explanation's `text` says the same as its reason.
 
 **Crashes**
 - No call panics, unless it runs out of memory or `catalog.distance` is given a position that isn't in the catalog. `Catalog.new`, `ask` and `say` always finish.

@@ -59,6 +59,7 @@ pub type Reason =
   | unknown_value(Change)  // The current item has no value to measure this change from.
   | no_item(Change)        // No other item makes this change, even by itself.
   | not_together           // Each change is made by some other item, but none makes them all.
+  | already_fits           // Only the current item satisfies this and every earlier request.
 
 pub data Explanation { reason: Reason, text: Text }
 
@@ -88,4 +89,14 @@ internal fn Request.explain(self, catalog: Catalog, others: [Size]) -> Explanati
     reason: :no_item(change),
     text: "no other item fits \"{describe(catalog, [change])}\"",
   }
+}
+
+// Explains a request that the current item satisfies, when any move would cost an earlier one.
+internal fn Request.explain_already_fits(self, catalog: Catalog) -> Explanation {
+  proved require is_request(catalog, self)
+  claim result.reason is :already_fits and explains(catalog, @changes, @from, result)
+
+  id = catalog.items[@from].id
+  text = "only {id} fits \"{describe(catalog, @changes)}\" along with the earlier requests"
+  Explanation { reason: :already_fits, text }
 }

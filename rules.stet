@@ -16,10 +16,10 @@ internal spec fn is_step(before: Session, changes: [Change], step: Step, after: 
     and are_offers(after.catalog, step.offers, after.max_offers, after.requests, after.position)
     and if not step.dropped.is_empty() { not can_keep_all(before, changes) }
     and if step.explanation is some(why) { explains(before.catalog, changes, before.position, why) }
-    and if step.explanation is none {
-      is_move(before, changes, step.dropped, after)
-    } else {
-      is_stay(before, changes, step.dropped, after)
+    and match step.explanation?.reason {
+      none => is_move(before, changes, step.dropped, after)
+      some(:already_fits) => is_only_fit(before, changes, step.dropped, after)
+      else => is_stay(before, changes, step.dropped, after)
     }
 }
 
@@ -32,15 +32,49 @@ spec fn can_keep_all(session: Session, changes: [Change]) -> Bool {
   }
 }
 
-// The item stays only when no other satisfies the request, and then nothing changes.
+// When no other item satisfies the request, the item stays and nothing changes.
 spec fn is_stay(before: Session, changes: [Change], dropped: [Request], after: Session) -> Bool {
   identical(after, before) and dropped.is_empty() and every other in 0..before.catalog.items.size {
     not is_answer(before.catalog, [], changes, before.position, other)
   }
 }
 
-// Whether the reason names the first change that no other item makes, or else says that there's no
-// such change, and the words say the same.
+// When the current item satisfies the request, and others do too but each breaks an earlier one,
+// the item stays and the request stands with the rest.
+spec fn is_only_fit(
+  before: Session,
+  changes: [Change],
+  dropped: [Request],
+  after: Session,
+) -> Bool {
+  catalog = before.catalog
+  from = before.position
+
+  after.position == from
+    and dropped.is_empty()
+    and is_recorded(before, changes, dropped, after)
+    and satisfies(catalog, changes, from, from)
+    and any other in 0..catalog.items.size { is_answer(catalog, [], changes, from, other) }
+    and every other in 0..catalog.items.size {
+      not is_answer(catalog, before.requests, changes, from, other)
+    }
+}
+
+// Whether the oldest requests are handed back, and the rest stand along with this one.
+spec fn is_recorded(
+  before: Session,
+  changes: [Change],
+  dropped: [Request],
+  after: Session,
+) -> Bool {
+  after.requests.last() is some(last)
+    and last.changes == changes
+    and last.from == before.position
+    and dropped + after.requests[..after.requests.size - 1] == before.requests
+}
+
+// Whether the words say the same as the reason. For a request that no other item satisfies, that
+// has to name the first change that none makes, or else say that there's no such change.
 internal spec fn explains(
   catalog: Catalog,
   changes: [Change],
@@ -48,6 +82,14 @@ internal spec fn explains(
   why: Explanation,
 ) -> Bool {
   match why.reason {
+    :already_fits => {
+      why.text
+        == "only "
+          + catalog.items[from].id
+          + ` fits "`
+          + phrase(catalog, changes)
+          + `" along with the earlier requests`
+    }
     :not_together => {
       every change in changes { is_possible(catalog, change, from) }
         and why.text == `no other item fits all of "` + phrase(catalog, changes) + `" at once`
@@ -91,12 +133,8 @@ spec fn is_move(before: Session, changes: [Change], dropped: [Request], after: S
   from = before.position
   earlier = before.requests
 
-  // The oldest requests are handed back, and the rest stand along with this one.
-  after.requests.last() is some(last)
-    and last.changes == changes
-    and last.from == from
-    and dropped + after.requests[..after.requests.size - 1] == earlier
-    // The new item satisfies those, and is the first of the nearest that do.
+  is_recorded(before, changes, dropped, after)
+    // The new item satisfies the requests that stand, and is the first of the nearest that do.
     and is_answer(catalog, earlier[dropped.size..], changes, from, after.position)
     and every other in 0..catalog.items.size {
       if is_answer(catalog, earlier[dropped.size..], changes, from, other) {

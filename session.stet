@@ -25,7 +25,7 @@ pub type Session {
 
 pub data Step {
   item: Item,
-  // This is there exactly when the item stayed, because no other satisfies the request.
+  // This is there exactly when the item stayed.
   explanation: Explanation? = none,
   // The earlier requests that this step gave up, oldest first.
   dropped: List<Request> = [],
@@ -81,7 +81,7 @@ pub fn Session.say(edit self, word: Str) -> Step fails RequestError {
 }
 
 // Moves to the most similar item that makes all of these changes, and that honors the earlier
-// requests. While no item does, the oldest of those is dropped.
+// requests. If only the current item does, it stays. While none does, the oldest is dropped.
 pub fn Session.ask(edit self, changes: [Change]) -> Step fails RequestError {
   claim terminates
   claim succeeds == is_askable(old @catalog, changes)
@@ -95,6 +95,14 @@ pub fn Session.ask(edit self, changes: [Change]) -> Step fails RequestError {
   }
 
   (drop_count, honoring) = honor_newest(@catalog, candidates, @requests)
+
+  // The current item honors every earlier request, and may satisfy this one too, as with :same.
+  if drop_count > 0 and not narrow(@catalog, [@position], changes, @position).is_empty() {
+    explanation = latest.explain_already_fits(@catalog)
+    @requests.push(latest)
+    return Step { item: @item(), explanation, offers: @offers() }
+  }
+
   dropped = copy @requests[..drop_count]
   @position = nearest(@catalog, honoring, @position)
   @requests.remove_range(0, drop_count)

@@ -131,6 +131,18 @@ test "no request is dropped while the current item satisfies them all" {
   expect step.item.id == "Go" and step.explanation is not none
 }
 
+test "a request that only the current item fits along with the others is explained, and stands" {
+  var session = at("Work")
+  expect session.say("cheaper").item.id == "Go"
+  why = session.ask([:to("brand", "Bolt")]).explanation else panic("the item stays")
+  expect why.reason == :already_fits
+  expect "{why}" == `only Go fits "brand Bolt" along with the earlier requests`
+
+  step = session.say("faster")
+  expect step.item.id == "Work" and texts(step.dropped) == ["cheaper (from Work)"]
+  expect texts(session.requests) == ["brand Bolt (from Go)", "faster (from Go)"]
+}
+
 test "a copy of a session goes its own way" {
   var session = at("Pro")
   before = session

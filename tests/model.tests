@@ -122,6 +122,9 @@ fn Model.ask(edit self, changes: [Change]) -> List<Asked>? {
 
   var dropped = List<Asked>()
   @asked.push(latest)
+  current_fits = @asked.all(request => @world.satisfies(request.changes, request.from, @current))
+  if current_fits and @others_satisfying(@asked).is_empty() { return none }
+
   while @others_satisfying(@asked).is_empty() { dropped.push(@asked.remove(0)) }
   @current = @others_satisfying(@asked).sorted_by(i => (@world.distance(@current, i), i))[0]
   dropped
@@ -219,6 +222,13 @@ fn World.check_request(self, request: Request) {
 
 fn Model.check_explanation(self, why: Explanation, changes: [Change]) {
   text = "{why}"
+  if not @others_satisfying([Asked { changes, from: @current }]).is_empty() {
+    expect why.reason == :already_fits
+    words = between(text, "only {@current} fits \"", `" along with the earlier requests`)
+    @world.check_words(words, changes)
+    return
+  }
+
   unmet = changes.first_where(change => {
     @others_satisfying([Asked { changes: [change], from: @current }]).is_empty()
   })
