@@ -91,7 +91,7 @@ These hold for every catalog and every series of requests. The claims' terms are
 - When no other item satisfies a request, the explanation names the first change that none makes, and blames an unknown value exactly when the current item has none to compare with. It says that the changes only fail together exactly when each is possible alone. The reason is `:already_fits` exactly in the other case where the item stays. An explanation's `text` says the same as its reason.
 
 **Crashes**
-- No call panics, unless it runs out of memory or `catalog.distance` is given a position that isn't in the catalog. `Catalog.new`, `ask` and `say` always finish.
+- No call panics, unless it runs out of memory or `catalog.distance` is given a position that isn't in the catalog. `Catalog.new`, `ask`, `say` and `offers` always finish.
 
 ## What's only tested
 - Against a slow model, on random walks through catalogs of up to six attributes of either kind: which bundles are offered and in what order, beyond the above; which label an offer names, and that one is offered at all; that no two offers have the same items; and how an offer, a request or an explanation prints, including an offer's "(12 items)".

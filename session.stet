@@ -113,6 +113,7 @@ pub fn Session.ask(edit self, changes: [Change]) -> Step fails RequestError {
 // Returns the trade-offs that the remaining items make. Each step includes these, so this is mainly
 // for the first item.
 pub fn Session.offers(self) -> List<Offer> {
+  claim terminates
   claim are_offers(@catalog, result, @max_offers, @requests, @position)
 
   offers = offers_among(@catalog, @remaining(), @position, @max_offers)
