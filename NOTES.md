@@ -3,6 +3,7 @@
 ## Open questions about the spec
 - **Does "oldest first" drop a request that wasn't in the way?** Here it does. After "same brand", "cheaper" and a "pricier" that clashes only with "cheaper", both earlier requests go, since "cheaper" can't go before an older one. Keeping "same brand" would honor more, but would drop a newer request ahead of an older one.
 - **Which are "the remaining items"?** Here they're the items, other than the current one, that satisfy every request still standing. So taking an offer never costs a request, and there are no offers once the requests leave only the current item.
+- **Should an offer be able to name any label?** Here it can name only a choice's commonest label among the remaining items, other than the current item's. So with three Bolts at my price and two cheaper Crests, there's no offer at all, though "cheaper, with brand Crest (2 items)" is true. Trying more labels would find it, but the search grows with the cube of their number, so it would need a limit.
 
 ## Rules that must always hold
 1. The item that I'm moved to satisfies what I just asked for.
@@ -25,5 +26,4 @@
 - When no other item satisfies a request, the explanation names the first change that none makes, or else says that the changes only fail together.
 - An offer is never all losses, and no two offers have just the same items.
 - A bundle without both a gain and a loss is offered only when no true trade-off has anything to add.
-- For a choice, an offer can name only the commonest label among the remaining items, other than the current item's.
 - Ids, names, words and labels are compared exactly, including their case. A catalog is refused if it repeats an id, an attribute's name or a word.

@@ -49,21 +49,21 @@ demo/main.stet shops for a laptop in a CSV file. Build it with `stet build demo/
 |-|-|
 | `Attribute.number(name, lower_word, higher_word)` | Describes a number. `better` is the way that buyers like it to go, if any, and `min_change` is the least difference that counts. |
 | `Attribute.choice(name)` | Describes a label, such as a brand. Both kinds take a `weight`, for how much they count toward similarity. |
-| `Catalog.new(attributes, items)` | Checks the items, which each have one value for each attribute, in order. A number is an `Amount`, an exact decimal with six places. |
+| `Catalog.new(attributes, items)` | Checks the items, which each have one value for each attribute, in order. A number is an `Amount`, an exact decimal with six places, within about 9 trillion of zero. |
 | `Session.new(catalog, id, max_offers = 3)` | Starts at an item. Sessions share the catalog's items, and a copy of a session is an undo point. |
 | `session.say("cheaper")` | Asks for one change by its word, and returns a `Step`. |
 | `session.ask([:lower("price"), :same("brand")])` | Asks for several at once, as one request. The others are `:higher`, `:different` and `:to("brand", "Acme")`. |
 | `session.ask(offer.changes)` | Takes an offer. |
 | `session.item()`, `.offers()`, `.requests`, `.remaining()` | Return the current item, its offers, the requests that stand, and the positions in `catalog.items` of the other items that satisfy them. |
 
-A `Step` has the `item`, its `offers`, the `dropped` requests, and an `explanation` if the item stayed. The last three print as English, and have fields for wording them yourself. Only a caller's mistake, such as an unknown attribute, fails.
+A `Step` has the `item`, its `offers`, the `dropped` requests, and an `explanation` if the item stayed. The last three print as English, and have fields for wording them yourself. Only a caller's mistake, such as an unknown attribute, fails. A negative `weight` or `min_change` doesn't fit its type and panics in the caller, so check one that comes from outside with `Weight.of` or `Margin.of`.
 
 ## How it decides
 - **A request is measured from the item where it was made.** "Cheaper" at a $900 item goes on meaning "under $900" until it's dropped.
 - **Similarity** is a weighted mean of each attribute's gap. For numbers that's their difference as a share of the catalog's range, so one far outlier makes an attribute count for less. For labels it's 0 or 1, and for an unknown value it's 1. Means are compared to twelve places, and a tie goes to the earlier item.
-- **An offer** is two or three changes, counted among the remaining items. Those with both a gain and a loss come first. Each is the bundle that covers the most of the items' changes that earlier offers didn't.
+- **An offer** is two or three changes, counted among the remaining items. Those with both a gain and a loss come first. Each is the bundle that covers the most of the items' changes that earlier offers didn't. For a choice, only the commonest other label is considered, so a bundle with a rarer label is never offered.
 
-A step looks at every item. With 20 attributes, bench/main.stet averaged 2 ms a step for 10,000 items, 35 ms for 100,000, and 1.2 s in 660 MB for a million. At worst, the search for offers grows with the cube of the number of attributes.
+A step looks at every item, and again for each request that stands, so a step after 400 requests that were all kept took 60 times as long as the first. With 20 attributes, bench/main.stet averaged 2 ms a step for 10,000 items, 35 ms for 100,000, and 1.2 s in 660 MB for a million. At worst, the search for offers grows with the cube of the number of attributes.
 
 ## What's proved
 These hold for every catalog and every series of requests. The claims' terms are defined in rules.stet, similarity.stet and phrases.stet, apart from the code.
@@ -79,7 +79,7 @@ These hold for every catalog and every series of requests. The claims' terms are
 - No request is dropped while any item, including the current one, satisfies them all.
 - The dropped requests are the oldest ones, and all are reported. The new item satisfies the rest, and with one fewer dropped no other item would have done.
 - No item that satisfies the same requests is nearer by `catalog.distance`, or as near and earlier in the catalog.
-- That distance is the weighted mean of the gaps, in trillionths. It's off by at most a half, for rounding, and a further 1/32,768 for each attribute. So items whose means differ by less than that may tie or swap. But an item that's at least as close in every attribute is never farther.
+- That distance is the weighted mean of the gaps, in trillionths. It's off by at most a half, for rounding, and a further 1/32,768 for each attribute. So items whose means are equal, or differ by less than that, may come in either order. But an item that's at least as close in every attribute is never farther.
 
 **Offers**
 - There are at most `max_offers`. Each is two or three changes that aren't all losses, and its count is exactly how many remaining items make them, which is never zero.
@@ -95,6 +95,6 @@ These hold for every catalog and every series of requests. The claims' terms are
 
 ## What's only tested
 - Against a slow model, on random walks through catalogs of up to six attributes of either kind: which bundles are offered and in what order, beyond the above; which label an offer names, and that one is offered at all; that no two offers have the same items; and how an offer, a request or an explanation prints, including an offer's "(12 items)".
-- By examples: which error a refused call gives, and its message; and that two items whose means are equal get the same distance, even half way between two trillionths.
+- By examples: which error a refused call gives, and its message; and that two items which are both exactly half way between two trillionths get the same distance.
 
 Speed and memory were only measured, and the demo and the benchmark have no proofs.
