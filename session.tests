@@ -115,6 +115,82 @@ test "a request that's in the way takes the older ones with it" {
   expect texts(step.dropped) == ["brand Acme (from Air)", "pricier (from Plus)"]
 }
 
+// Says each word in turn, and expects it to lead to that item with nothing dropped.
+fn Session.follow(edit self, steps: [(Str, Str)]) {
+  for (word, id) in steps {
+    step = @say(word)
+    expect step.item.id == id and step.dropped.is_empty()
+  }
+}
+
+test "an older request stands when only a newer one is in the way" {
+  var session = at("Pro")
+  session.follow([("cheaper", "Plus")])
+  same_brand = session.ask([:same("brand")])
+  expect same_brand.item.id == "Air" and same_brand.dropped.is_empty()
+
+  step = session.say("slower")
+  expect step.item.id == "Go" and texts(step.dropped) == ["same brand (from Plus)"]
+  expect texts(session.requests) == ["cheaper (from Pro)", "slower (from Air)"]
+
+  stay = session.ask([:to("brand", "Bolt")])
+  expect stay.item.id == "Go" and stay.dropped.is_empty()
+  expect stay.explanation?.reason == :already_fits
+  expect texts(session.requests)
+    == ["cheaper (from Pro)", "slower (from Air)", "brand Bolt (from Go)"]
+}
+
+test "a request that outlasts a newer one counts toward the remaining items and the offers" {
+  var session = at("Pro")
+  session.follow([("cheaper", "Plus"), ("cheaper", "Work")])
+  step = session.say("pricier")
+  expect step.item.id == "Plus" and texts(step.dropped) == ["cheaper (from Plus)"]
+  expect texts(session.requests) == ["cheaper (from Pro)", "pricier (from Work)"]
+  expect session.remaining().map(to => session.catalog.items[to].id) == ["Air"]
+  expect step.offers.map(offer => offer.count) == [1]
+}
+
+test "a request that outlasts a newer one steers the move, and can be dropped later" {
+  var session = at("Air")
+  session.follow([("faster", "Plus"), ("heavier", "Work")])
+  step = session.say("lighter")
+  expect step.item.id == "Plus" and texts(step.dropped) == ["heavier (from Plus)"]
+  expect session.remaining().map(to => session.catalog.items[to].id) == ["Pro"]
+
+  later = session.say("cheaper")
+  expect later.item.id == "Go" and texts(later.dropped) == ["faster (from Air)"]
+  expect texts(session.requests) == ["lighter (from Work)", "cheaper (from Plus)"]
+}
+
+test "a request stands between two that are dropped, and those are listed oldest first" {
+  var session = at("Pro")
+  session.follow([("cheaper", "Plus"), ("slower", "Air"), ("cheaper", "Work")])
+  step = session.say("heavier")
+  expect step.item.id == "Mystery"
+  expect texts(step.dropped) == ["cheaper (from Pro)", "cheaper (from Air)"]
+  expect texts(session.requests) == ["slower (from Plus)", "heavier (from Work)"]
+}
+
+test "one newer request outranks two older ones" {
+  var session = at("Pro")
+  session.follow([("cheaper", "Plus"), ("cheaper", "Work"), ("lighter", "Go")])
+  step = session.say("heavier")
+  expect step.item.id == "Pro"
+  expect texts(step.dropped) == ["cheaper (from Pro)", "cheaper (from Plus)"]
+  expect texts(session.requests) == ["lighter (from Work)", "heavier (from Go)"]
+}
+
+test "a request of two changes is dropped whole, though the new item makes one of them" {
+  var session = at("Pro")
+  session.follow([("cheaper", "Plus")])
+  both = session.ask([:lower("speed"), :same("brand")])
+  expect both.item.id == "Air" and both.dropped.is_empty()
+
+  step = session.say("slower")
+  expect step.item.id == "Go" and texts(step.dropped) == ["slower, with same brand (from Plus)"]
+  expect texts(session.requests) == ["cheaper (from Pro)", "slower (from Air)"]
+}
+
 test "a request that can't be met drops nothing, and isn't remembered" {
   var session = at("Work")
   expect session.say("cheaper").item.id == "Go"
