@@ -15,6 +15,7 @@ internal spec fn is_step(before: Session, changes: [Change], step: Step, after: 
     and identical(step.item, after.catalog.items[after.position])
     and are_offers(after.catalog, step.offers, after.max_offers, after.requests, after.position)
     and if not step.dropped.is_empty() { not can_keep_all(before, changes) }
+    and is_accounted_for(before, step.dropped, after)
     and if step.explanation is some(why) { explains(before.catalog, changes, before.position, why) }
     and match step.explanation?.reason {
       none => is_move(before, changes, step.dropped, after)
@@ -30,6 +31,13 @@ spec fn can_keep_all(session: Session, changes: [Change]) -> Bool {
     satisfies(session.catalog, changes, session.position, position)
       and honors(session.catalog, session.requests, position)
   }
+}
+
+// A buyer is never told that they lost a request that their item satisfies, and never loses one
+// without being told. Each earlier request either stands or is reported, and not both.
+spec fn is_accounted_for(before: Session, dropped: [Request], after: Session) -> Bool {
+  every request in dropped { not meets(after.catalog, request, after.position) }
+    and every request in before.requests { after.requests.has(request) != dropped.has(request) }
 }
 
 // When no other item satisfies the request, the item stays and nothing changes.
@@ -52,7 +60,7 @@ spec fn is_only_fit(
 
   after.position == from
     and dropped.is_empty()
-    and is_recorded(before, changes, dropped, after)
+    and is_recorded(before, changes, before.requests, after)
     and satisfies(catalog, changes, from, from)
     and any other in 0..catalog.items.size { is_answer(catalog, [], changes, from, other) }
     and every other in 0..catalog.items.size {
@@ -60,17 +68,12 @@ spec fn is_only_fit(
     }
 }
 
-// Whether the oldest requests are handed back, and the rest stand along with this one.
-spec fn is_recorded(
-  before: Session,
-  changes: [Change],
-  dropped: [Request],
-  after: Session,
-) -> Bool {
+// Whether the requests that stand are the kept ones, followed by this one.
+spec fn is_recorded(before: Session, changes: [Change], kept: [Request], after: Session) -> Bool {
   after.requests.last() is some(last)
     and last.changes == changes
     and last.from == before.position
-    and dropped + after.requests[..after.requests.size - 1] == before.requests
+    and after.requests[..after.requests.size - 1] == kept
 }
 
 // Whether the words say the same as the reason. For a request that no other item satisfies, that
@@ -131,22 +134,36 @@ spec fn lacks_value(catalog: Catalog, change: Change, from: Int) -> Bool {
 spec fn is_move(before: Session, changes: [Change], dropped: [Request], after: Session) -> Bool {
   catalog = before.catalog
   from = before.position
+  to = after.position
   earlier = before.requests
+  kept = earlier.filter(request => meets(catalog, request, to))
 
-  is_recorded(before, changes, dropped, after)
+  // The requests that the new item satisfies stand and the rest are reported, each in its order.
+  is_recorded(before, changes, kept, after)
+    and dropped == earlier.filter(request => not meets(catalog, request, to))
     // The new item satisfies the requests that stand, and is the first of the nearest that do.
-    and is_answer(catalog, earlier[dropped.size..], changes, from, after.position)
+    and is_answer(catalog, kept, changes, from, to)
     and every other in 0..catalog.items.size {
-      if is_answer(catalog, earlier[dropped.size..], changes, from, other) {
-        (catalog.distance(from, after.position), after.position)
-          <= (catalog.distance(from, other), other)
+      if is_answer(catalog, kept, changes, from, other) {
+        (catalog.distance(from, to), to) <= (catalog.distance(from, other), other)
       }
     }
-    // With one fewer dropped, no item would have done.
-    and every other in 0..catalog.items.size {
-      dropped.is_empty()
-        or not is_answer(catalog, earlier[dropped.size - 1..], changes, from, other)
+    // No item, not even the current one, satisfies a dropped request along with the latest and the
+    // newer ones that were kept. The older ones have no say.
+    and every at, request in earlier {
+      meets(catalog, request, to) or every other in 0..catalog.items.size {
+        not (satisfies(catalog, changes, from, other)
+          and meets(catalog, request, other)
+          and keeps_up(catalog, earlier[at + 1..], to, other))
+      }
     }
+}
+
+// Whether the item at `other` satisfies each of the requests that the item at `to` does.
+internal spec fn keeps_up(catalog: Catalog, requests: [Request], to: Int, other: Int) -> Bool {
+  every request in requests {
+    if meets(catalog, request, to) { meets(catalog, request, other) }
+  }
 }
 
 // Whether both items have a number in this column, and the second's is less.
@@ -200,9 +217,14 @@ internal spec fn satisfies(catalog: Catalog, changes: [Change], from: Int, to: I
   every change in changes { makes(catalog, change, from, to) }
 }
 
-// Whether an item satisfies all of the requests, each measured from where it was made.
+// Whether an item satisfies a request, measured from where that was made.
+internal spec fn meets(catalog: Catalog, request: Request, position: Int) -> Bool {
+  satisfies(catalog, request.changes, request.from, position)
+}
+
+// Whether an item satisfies all of the requests.
 internal spec fn honors(catalog: Catalog, requests: [Request], position: Int) -> Bool {
-  every request in requests { satisfies(catalog, request.changes, request.from, position) }
+  every request in requests { meets(catalog, request, position) }
 }
 
 // Whether the item at `to` is another item that satisfies a new request, made at `from`, and honors

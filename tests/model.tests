@@ -120,12 +120,18 @@ fn Model.ask(edit self, changes: [Change]) -> List<Asked>? {
   latest = Asked { changes, from: @current }
   if @others_satisfying([latest]).is_empty() { return none }
 
-  var dropped = List<Asked>()
+  earlier = copy @asked
   @asked.push(latest)
   current_fits = @asked.all(request => @world.satisfies(request.changes, request.from, @current))
   if current_fits and @others_satisfying(@asked).is_empty() { return none }
 
-  while @others_satisfying(@asked).is_empty() { dropped.push(@asked.remove(0)) }
+  var dropped = List<Asked>()
+  @asked = [latest]
+  for request in reverse earlier {
+    @asked.insert(0, request)
+    if @others_satisfying(@asked).is_empty() { dropped.insert(0, @asked.remove(0)) }
+  }
+
   @current = @others_satisfying(@asked).sorted_by(i => (@world.distance(@current, i), i))[0]
   dropped
 }
