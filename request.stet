@@ -1,7 +1,7 @@
 // What a buyer asks for, and the reasons that it may be refused or go unmet.
 import ./catalog { Catalog }
 import ./change { Change, narrow }
-import ./rules { are_in, explains, is_askable, is_possible, is_request }
+import ./rules { are_in, explains, is_askable, is_possible, is_request, meets }
 import ./wording { describe }
 
 // A request is measured from the item that the buyer was looking at, for as long as it stands. So
@@ -52,6 +52,13 @@ internal fn Request.new(catalog: Catalog, changes: [Change], from: Size) -> Requ
   }
 
   Request { changes, from, text: "{describe(catalog, changes)} (from {catalog.items[from].id})" }
+}
+
+internal fn Request.is_met_by(self, catalog: Catalog, position: Size) -> Bool {
+  proved require @from < catalog.items.size and position < catalog.items.size
+  claim result == meets(catalog, self, position)
+
+  not narrow(catalog, [position], @changes, @from).is_empty()
 }
 
 // Why the current item stayed.

@@ -35,7 +35,7 @@ spec fn can_keep_all(session: Session, changes: [Change]) -> Bool {
 
 // A buyer is never told that they lost a request that their item satisfies, and never loses one
 // without being told. Each earlier request either stands or is reported, and not both.
-spec fn is_accounted_for(before: Session, dropped: [Request], after: Session) -> Bool {
+internal spec fn is_accounted_for(before: Session, dropped: [Request], after: Session) -> Bool {
   every request in dropped { not meets(after.catalog, request, after.position) }
     and every request in before.requests { after.requests.has(request) != dropped.has(request) }
 }
@@ -131,7 +131,12 @@ spec fn lacks_value(catalog: Catalog, change: Change, from: Int) -> Bool {
     and value_at(catalog, from, column) is :unknown
 }
 
-spec fn is_move(before: Session, changes: [Change], dropped: [Request], after: Session) -> Bool {
+internal spec fn is_move(
+  before: Session,
+  changes: [Change],
+  dropped: [Request],
+  after: Session,
+) -> Bool {
   catalog = before.catalog
   from = before.position
   to = after.position
@@ -148,15 +153,26 @@ spec fn is_move(before: Session, changes: [Change], dropped: [Request], after: S
         (catalog.distance(from, to), to) <= (catalog.distance(from, other), other)
       }
     }
-    // No item, not even the current one, satisfies a dropped request along with the latest and the
-    // newer ones that were kept. The older ones have no say.
-    and every at, request in earlier {
-      meets(catalog, request, to) or every other in 0..catalog.items.size {
-        not (satisfies(catalog, changes, from, other)
-          and meets(catalog, request, other)
-          and keeps_up(catalog, earlier[at + 1..], to, other))
-      }
+    and drops_only_clashes(catalog, earlier, changes, from, to)
+}
+
+// Whether each earlier request that the item at `to` breaks was in the way: no item, not even the
+// current one, satisfies it along with the latest and the newer ones that were kept. The older ones
+// have no say.
+internal spec fn drops_only_clashes(
+  catalog: Catalog,
+  earlier: [Request],
+  changes: [Change],
+  from: Int,
+  to: Int,
+) -> Bool {
+  every at, request in earlier {
+    meets(catalog, request, to) or every other in 0..catalog.items.size {
+      not (satisfies(catalog, changes, from, other)
+        and meets(catalog, request, other)
+        and keeps_up(catalog, earlier[at + 1..], to, other))
     }
+  }
 }
 
 // Whether the item at `other` satisfies each of the requests that the item at `to` does.
@@ -424,4 +440,10 @@ internal proof fn count_remaining(
       .filter(to => honors(catalog, requests, to))
       .count(to => satisfies(catalog, changes, from, to))
     == xs.count(to => is_answer(catalog, requests, changes, from, to))
+}
+
+// Honoring the requests that one item satisfies is keeping up with that item.
+internal proof fn honors_kept(catalog: Catalog, requests: [Request], to: Int, other: Int) {
+  claim honors(catalog, requests.filter(request => meets(catalog, request, to)), other)
+    == keeps_up(catalog, requests, to, other)
 }

@@ -5,8 +5,9 @@ import ./change { Change, narrow }
 import ./offer { Offer, offers_among }
 import ./request { Explanation, Request, RequestError }
 import ./rules {
-  are_in, are_offers, is_request, count_remaining, honors, is_answer, is_askable, is_step,
-  is_word_of, went_down, one_more_request,
+  are_in, are_offers, is_request, count_remaining, honors_kept, is_move, is_accounted_for,
+  drops_only_clashes, honors, is_answer, is_askable, is_step, is_word_of, keeps_up, meets,
+  satisfies, went_down, one_more_request,
 }
 import ./wording { change_for }
 
@@ -81,7 +82,7 @@ pub fn Session.say(edit self, word: Str) -> Step fails RequestError {
 }
 
 // Moves to the most similar item that makes all of these changes, and that honors the earlier
-// requests. If only the current item does, it stays. While none does, the oldest is dropped.
+// requests. If only the current item does, it stays. If none does, those in the way are dropped.
 pub fn Session.ask(edit self, changes: [Change]) -> Step fails RequestError {
   claim terminates
   claim succeeds == is_askable(old @catalog, changes)
@@ -94,19 +95,42 @@ pub fn Session.ask(edit self, changes: [Change]) -> Step fails RequestError {
     return Step { item: @item(), explanation, offers: @offers() }
   }
 
-  (drop_count, honoring) = honor_newest(@catalog, candidates, @requests)
+  (dropped, honoring) = honor_newest(@catalog, candidates, @requests)
 
   // The current item honors every earlier request, and may satisfy this one too, as with :same.
-  if drop_count > 0 and not narrow(@catalog, [@position], changes, @position).is_empty() {
+  if not dropped.is_empty() and latest.is_met_by(@catalog, @position) {
     explanation = latest.explain_already_fits(@catalog)
     @requests.push(latest)
     return Step { item: @item(), explanation, offers: @offers() }
   }
 
-  dropped = copy @requests[..drop_count]
-  @position = nearest(@catalog, honoring, @position)
-  @requests.remove_range(0, drop_count)
+  spec before = self
+  next = nearest(@catalog, honoring, @position)
+  prove is_sifted(@catalog, candidates, @requests, dropped, honoring, next)
+  prove candidates.has(next)
+  prove every other in 0..@catalog.items.size {
+    if other != @position and satisfies(@catalog, changes, @position, other) {
+      candidates.has(other)
+    }
+  }
+
+  prove dropped.is_empty() or not satisfies(@catalog, changes, @position, @position)
+  prove if dropped.is_empty() { honors(@catalog, @requests, next) }
+  prove drops_only_clashes(@catalog, @requests, changes, @position, next)
+  keep_met(@catalog, edit @requests, next)
+  prove @requests == before.requests.filter(request => meets(@catalog, request, next))
+  prove honors(@catalog, @requests, next)
+  spec kept = @requests
+  prove every other in 0..@catalog.items.size {
+    if is_answer(@catalog, kept, changes, @position, other) { honoring.has(other) }
+  } by {
+    honors_kept(@catalog, before.requests, next, other)
+  }
+
   @requests.push(latest)
+  @position = next
+  prove is_accounted_for(before, dropped, self)
+  prove is_move(before, changes, dropped, self)
   Step { item: @item(), dropped, offers: @offers() }
 }
 
@@ -142,34 +166,70 @@ pub fn Session.remaining(self) -> List<Size> {
   remaining
 }
 
-// Returns how many of the oldest requests have to go before a candidate satisfies the rest, and the
-// candidates that then do. Working back from the newest finds both in one pass.
-fn honor_newest(catalog: Catalog, candidates: [Size], requests: [Request]) -> (Size, List<Size>) {
+// Works back from the newest request, and keeps each one that some candidate satisfies along with
+// those kept so far. Returns the others, oldest first, and the candidates that are left. Each of
+// those satisfies just the kept requests.
+fn honor_newest(
+  catalog: Catalog,
+  candidates: [Size],
+  requests: [Request],
+) -> (List<Request>, List<Size>) {
   require not candidates.is_empty()
   proved require are_in(catalog, candidates)
   proved require every request in requests { is_request(catalog, request) }
-  claim result.0 <= requests.size and not result.1.is_empty()
-  claim every to: Size {
-    result.1.has(to) == (candidates.has(to) and honors(catalog, requests[result.0..], to))
+  claim not result.1.is_empty() and are_in(catalog, result.1)
+  claim result.0.is_empty() or every to in candidates { not honors(catalog, requests, to) }
+  claim every to in result.1 {
+    is_sifted(catalog, candidates, requests, result.0, result.1, to)
   }
 
-  claim if result.0 > 0 {
-    every to in candidates { not honors(catalog, requests[result.0 - 1..], to) }
-  }
-
-  var honoring = copy candidates
+  var dropped = List<Request>(), honoring = copy candidates
   for at, request in reverse requests {
-    // The candidates that are left are those that honor every request looked at so far.
-    invariant every to: Size {
-      honoring.has(to) == (candidates.has(to) and honors(catalog, requests[at..], to))
+    invariant not honoring.is_empty()
+    invariant dropped.is_empty()
+      or every to in candidates { not honors(catalog, requests[at..], to) }
+    invariant every to in honoring {
+      is_sifted(catalog, candidates, requests[at..], dropped.reversed(), honoring, to)
     }
 
     narrowed = narrow(catalog, honoring, request.changes, request.from)
-    if narrowed.is_empty() { return (at + 1, honoring) }
-    honoring = narrowed
+    if narrowed.is_empty() { dropped.push(request) } else { honoring = narrowed }
   }
 
-  (0, honoring)
+  dropped.reverse()
+  (dropped, honoring)
+}
+
+// Whether `dropped` and `honoring` are what's left of sifting the requests, as seen from the item
+// at `to`. It breaks just the dropped ones, `honoring` is the candidates that satisfy the rest, and
+// no candidate satisfies a dropped one along with the newer ones that were kept.
+spec fn is_sifted(
+  catalog: Catalog,
+  candidates: [Size],
+  requests: [Request],
+  dropped: [Request],
+  honoring: [Size],
+  to: Int,
+) -> Bool {
+  dropped == requests.filter(request => not meets(catalog, request, to))
+    and every other: Size {
+      honoring.has(other) == (candidates.has(other) and keeps_up(catalog, requests, to, other))
+    }
+    and every at, request in requests {
+      meets(catalog, request, to) or every other in candidates {
+        not (meets(catalog, request, other) and keeps_up(catalog, requests[at + 1..], to, other))
+      }
+    }
+}
+
+// Keeps just the requests that the item at `to` satisfies.
+fn keep_met(catalog: Catalog, edit requests: List<Request>, to: Size) {
+  proved require to < catalog.items.size
+  proved require every request in requests { is_request(catalog, request) }
+  claim terminates
+  claim requests == (old requests).filter(request => meets(catalog, request, to))
+
+  requests.retain(request => request.is_met_by(catalog, to))
 }
 
 // Returns the position of every item but the current one.

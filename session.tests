@@ -95,7 +95,7 @@ test "an earlier request is honored, though a nearer item would break it" {
   expect step.item.id == "Air" and step.dropped.is_empty()
 }
 
-test "only as many of the oldest requests are dropped as have to be" {
+test "of two requests that clash, the older one is dropped" {
   var session = at("Pro")
   expect session.say("cheaper").item.id == "Plus"
   expect session.say("lighter").item.id == "Air"
@@ -105,14 +105,16 @@ test "only as many of the oldest requests are dropped as have to be" {
   expect texts(session.requests) == ["lighter (from Plus)", "pricier (from Air)"]
 }
 
-test "a request that's in the way takes the older ones with it" {
+test "a request that's in the way doesn't take the older ones with it" {
   var session = at("Air")
   expect session.ask([:to("brand", "Acme")]).item.id == "Plus"
   expect session.say("pricier").item.id == "Pro"
   expect session.say("cheaper").item.id == "Air"
   step = session.say("cheaper")
   expect step.item.id == "Plus"
-  expect texts(step.dropped) == ["brand Acme (from Air)", "pricier (from Plus)"]
+  expect texts(step.dropped) == ["pricier (from Plus)"]
+  expect texts(session.requests)
+    == ["brand Acme (from Air)", "cheaper (from Pro)", "cheaper (from Air)"]
 }
 
 // Says each word in turn, and expects it to lead to that item with nothing dropped.

@@ -24,7 +24,7 @@ test "a buyer sees each item and its offers" {
 
 test "a buyer is told what was dropped, and why an item stays" {
   expect transcript(["lighter", "lighter", "bigger"])
-    .contains("Had to drop: lighter (from Acme Pro 15)")
+    .contains("> bigger\nHad to drop: lighter (from Acme Pro 14)\nAcme Air 15:")
   expect transcript(["faster", "faster", "faster"])
     .contains(`Staying put: no other item fits "faster"`)
 }
