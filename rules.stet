@@ -35,7 +35,7 @@ spec fn can_keep_all(session: Session, changes: [Change]) -> Bool {
 
 // A buyer is never told that they lost a request that their item satisfies, and never loses one
 // without being told. Each earlier request either stands or is reported, and not both.
-internal spec fn is_accounted_for(before: Session, dropped: [Request], after: Session) -> Bool {
+spec fn is_accounted_for(before: Session, dropped: [Request], after: Session) -> Bool {
   every request in dropped { not meets(after.catalog, request, after.position) }
     and every request in before.requests { after.requests.has(request) != dropped.has(request) }
 }
@@ -131,12 +131,7 @@ spec fn lacks_value(catalog: Catalog, change: Change, from: Int) -> Bool {
     and value_at(catalog, from, column) is :unknown
 }
 
-internal spec fn is_move(
-  before: Session,
-  changes: [Change],
-  dropped: [Request],
-  after: Session,
-) -> Bool {
+spec fn is_move(before: Session, changes: [Change], dropped: [Request], after: Session) -> Bool {
   catalog = before.catalog
   from = before.position
   to = after.position

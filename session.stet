@@ -5,9 +5,9 @@ import ./change { Change, narrow }
 import ./offer { Offer, offers_among }
 import ./request { Explanation, Request, RequestError }
 import ./rules {
-  are_in, are_offers, is_request, count_remaining, honors_kept, is_move, is_accounted_for,
-  drops_only_clashes, honors, is_answer, is_askable, is_step, is_word_of, keeps_up, meets,
-  satisfies, went_down, one_more_request,
+  are_in, are_offers, is_request, count_remaining, honors_kept, drops_only_clashes, honors,
+  is_answer, is_askable, is_step, is_word_of, keeps_up, meets, satisfies, went_down,
+  one_more_request,
 }
 import ./wording { change_for }
 
@@ -104,33 +104,11 @@ pub fn Session.ask(edit self, changes: [Change]) -> Step fails RequestError {
     return Step { item: @item(), explanation, offers: @offers() }
   }
 
-  spec before = self
   next = nearest(@catalog, honoring, @position)
-  prove is_sifted(@catalog, candidates, @requests, dropped, honoring, next)
-  prove candidates.has(next)
-  prove every other in 0..@catalog.items.size {
-    if other != @position and satisfies(@catalog, changes, @position, other) {
-      candidates.has(other)
-    }
-  }
-
-  prove dropped.is_empty() or not satisfies(@catalog, changes, @position, @position)
-  prove if dropped.is_empty() { honors(@catalog, @requests, next) }
-  prove drops_only_clashes(@catalog, @requests, changes, @position, next)
+  proof sifting_is_fair(self, changes, candidates, dropped, honoring, next)
   keep_met(@catalog, edit @requests, next)
-  prove @requests == before.requests.filter(request => meets(@catalog, request, next))
-  prove honors(@catalog, @requests, next)
-  spec kept = @requests
-  prove every other in 0..@catalog.items.size {
-    if is_answer(@catalog, kept, changes, @position, other) { honoring.has(other) }
-  } by {
-    honors_kept(@catalog, before.requests, next, other)
-  }
-
   @requests.push(latest)
   @position = next
-  prove is_accounted_for(before, dropped, self)
-  prove is_move(before, changes, dropped, self)
   Step { item: @item(), dropped, offers: @offers() }
 }
 
@@ -220,6 +198,36 @@ spec fn is_sifted(
         not (meets(catalog, request, other) and keeps_up(catalog, requests[at + 1..], to, other))
       }
     }
+}
+
+// What holds of the candidates holds of the whole catalog. They leave out only the current item and
+// those that don't make the changes, and it doesn't make them either if anything is dropped.
+proof fn sifting_is_fair(
+  session: Session,
+  changes: [Change],
+  candidates: [Size],
+  dropped: [Request],
+  honoring: [Size],
+  to: Size,
+) {
+  spec catalog = session.catalog
+  spec from = session.position
+  spec kept = session.requests.filter(request => meets(catalog, request, to))
+
+  require every other: Size {
+    candidates.has(other) == is_answer(catalog, [], changes, from, other)
+  }
+
+  require is_sifted(catalog, candidates, session.requests, dropped, honoring, to)
+  require dropped.is_empty() or not satisfies(catalog, changes, from, from)
+
+  claim drops_only_clashes(catalog, session.requests, changes, from, to)
+  claim honors(catalog, kept, to)
+  claim every other in 0..catalog.items.size {
+    honoring.has(other) == is_answer(catalog, kept, changes, from, other)
+  } by {
+    honors_kept(catalog, session.requests, to, other)
+  }
 }
 
 // Keeps just the requests that the item at `to` satisfies.
