@@ -133,7 +133,6 @@ proof fn pair_is_seen(
   b = parts.find_where(part => part.change == other) else return
   first = min(a, b)
   second = max(a, b)
-  prove all_made(features, [first, second], index)
   if tier_of(features, [first, second]) is some(tier) {
     prove is_pair(features, first, second, tier)
   }

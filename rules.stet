@@ -436,9 +436,3 @@ internal proof fn count_remaining(
       .count(to => satisfies(catalog, changes, from, to))
     == xs.count(to => is_answer(catalog, requests, changes, from, to))
 }
-
-// Honoring the requests that one item satisfies is keeping up with that item.
-internal proof fn honors_kept(catalog: Catalog, requests: [Request], to: Int, other: Int) {
-  claim honors(catalog, requests.filter(request => meets(catalog, request, to)), other)
-    == keeps_up(catalog, requests, to, other)
-}

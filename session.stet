@@ -5,9 +5,8 @@ import ./change { Change, narrow }
 import ./offer { Offer, offers_among }
 import ./request { Explanation, Request, RequestError }
 import ./rules {
-  are_in, are_offers, is_request, count_remaining, honors_kept, drops_only_clashes, honors,
-  is_answer, is_askable, is_step, is_word_of, keeps_up, meets, satisfies, went_down,
-  one_more_request,
+  are_in, are_offers, is_request, count_remaining, drops_only_clashes, honors, is_answer,
+  is_askable, is_step, is_word_of, keeps_up, meets, satisfies, went_down, one_more_request,
 }
 import ./wording { change_for }
 
@@ -200,8 +199,8 @@ spec fn is_sifted(
     }
 }
 
-// What holds of the candidates holds of the whole catalog. They leave out only the current item and
-// those that don't make the changes, and it doesn't make them either if anything is dropped.
+// What holds of the candidates holds of the whole catalog. They're all of the items that make the
+// changes, apart from the current one, which doesn't make them if anything is dropped.
 proof fn sifting_is_fair(
   session: Session,
   changes: [Change],
@@ -225,8 +224,6 @@ proof fn sifting_is_fair(
   claim honors(catalog, kept, to)
   claim every other in 0..catalog.items.size {
     honoring.has(other) == is_answer(catalog, kept, changes, from, other)
-  } by {
-    honors_kept(catalog, session.requests, to, other)
   }
 }
 
