@@ -408,7 +408,7 @@ internal proof fn one_more_change(
     == xs.filter(to => satisfies(catalog, done + [change], from, to))
 }
 
-// The same goes for requests.
+// The same goes for requests, which are taken from the newest back.
 internal proof fn one_more_request(
   catalog: Catalog,
   xs: [Size],
@@ -418,7 +418,7 @@ internal proof fn one_more_request(
   claim xs
       .filter(to => honors(catalog, done, to))
       .filter(to => satisfies(catalog, request.changes, request.from, to))
-    == xs.filter(to => honors(catalog, done + [request], to))
+    == xs.filter(to => honors(catalog, [request] + done, to))
 }
 
 // Counting among the items that remain is counting the answers among them all.

@@ -132,12 +132,13 @@ pub fn Session.offers(self) -> List<Offer> {
 pub fn Session.remaining(self) -> List<Size> {
   claim result == @others().filter(to => honors(@catalog, @requests, to))
 
+  // The newest go first, since a request that has stood for long tends to rule out few items.
   var remaining = @others()
-  for at, request in @requests {
-    invariant remaining == @others().filter(to => honors(@catalog, @requests[..at], to))
+  for at, request in reverse @requests {
+    invariant remaining == @others().filter(to => honors(@catalog, @requests[at..], to))
 
     remaining = narrow(@catalog, remaining, request.changes, request.from)
-    proof one_more_request(@catalog, @others(), @requests[..at], request)
+    proof one_more_request(@catalog, @others(), @requests[at + 1..], request)
   }
 
   remaining
