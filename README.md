@@ -60,6 +60,7 @@ A `Step` has the `item`, its `offers`, the `dropped` requests, and an `explanati
 
 ## How it decides
 - **A request is measured from the item where it was made.** "Cheaper" at a $900 item goes on meaning "under $900" until it's dropped.
+- **Only the requests that are in the way are dropped.** When a move can't keep them all, the earlier requests are taken from newest to oldest. Each is kept if another item satisfies it along with the latest and those kept so far. So one newer request outranks any number of older ones.
 - **Similarity** is a weighted mean of each attribute's gap. For numbers that's their difference as a share of the catalog's range, so one far outlier makes an attribute count for less. For labels it's 0 or 1, and for an unknown value it's 1. Means are compared to twelve places, and a tie goes to the earlier item.
 - **An offer** is two or three changes, counted among the remaining items. Those with both a gain and a loss come first. Each is the bundle that covers the most of the items' changes that earlier offers didn't. For a choice, only the commonest other label is considered, so a bundle with a rarer label is never offered.
 
@@ -77,7 +78,8 @@ These hold for every catalog and every series of requests. The claims' terms are
 - `ask` fails exactly when a request is empty, names an unknown attribute or doesn't suit the attribute's kind, and then it changes nothing.
 - `say` keeps every promise of `ask`, for the change that its word stands for. So "cheaper" never moves to an item that costs as much, or has no price. It fails exactly when no attribute has that word, and then changes nothing.
 - No request is dropped while any item, including the current one, satisfies them all.
-- The dropped requests are the oldest ones, and all are reported. The new item satisfies the rest, and with one fewer dropped no other item would have done.
+- A request is dropped only if no item satisfies it along with the latest and the newer ones that were kept. So the new item never satisfies it, and it's never lost for the sake of an older one.
+- After a move, the earlier requests that the new item satisfies stand in their old order, followed by the latest. Each of the others is reported once, oldest first.
 - No item that satisfies the same requests is nearer by `catalog.distance`, or as near and earlier in the catalog.
 - That distance is the weighted mean of the gaps, in trillionths. It's off by at most a half, for rounding, and a further 1/32,768 for each attribute. So items whose means are equal, or differ by less than that, may come in either order. But an item that's at least as close in every attribute is never farther.
 
