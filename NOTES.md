@@ -5,28 +5,35 @@ None.
 
 ## Rules that must always hold
 1. The item that I'm moved to satisfies what I just asked for.
-2. If any other item satisfies it, I'm moved, unless only my current item satisfies it along with all my earlier requests. If I stay, I keep all of those, and I'm told why.
+2. If any other item satisfies it, I'm moved, unless only my current item satisfies it along with all my earlier requests, or it's firm and my item already satisfies it, or each of those items breaks a firm request. If I stay, I keep all my earlier requests, and I'm told why.
 3. No request is dropped while any item, even my current one, satisfies them all along with the latest.
-4. If I'm told that a request was dropped, no item satisfies it along with my latest request and the newer ones that I kept. So my new item never satisfies it.
-5. I never lose a request for the sake of an older one.
-6. Every earlier request either still stands, and my item satisfies it, or is reported to me once as dropped.
+4. If I'm told that a request was dropped, no item satisfies it along with my firm ones, my latest and the newer ones that I kept. So my new item never satisfies it.
+5. I never lose a request for the sake of an older one, unless that one is firm.
+6. Every earlier request that I haven't withdrawn either still stands, and my item satisfies it, or is reported to me once as dropped.
 7. No item that satisfies the same requests is more like the one I was looking at.
 8. An offer's count is exactly how many of the remaining items make that trade-off, and is never zero.
-9. When I take an offer, I get what it said, and lose none of my requests.
+9. When I take an offer, firmly or not, I get what it said, and lose none of my requests.
 10. If a remaining item is better in one number and worse in another, my first offer has both a gain and a loss, unless I asked for no offers.
 11. The words that I read say just the changes that they stand for, and the reason that my item stayed is true.
 12. No catalog or request crashes the program that I'm using.
+13. A firm request that stands goes on standing until I withdraw it, and all that time my item satisfies it.
+14. If I'm told that firm requests are in the way, then withdrawing just those lets the same request move me.
+15. An item that's past my limit by any amount, or whose value is unknown, never satisfies that limit.
+16. Withdrawing a request removes just that one. My item stays, and the others keep their order.
 
 ## Other rules
-- A request that no other item satisfies isn't remembered, so it never costs a later one.
+- A request that no other item satisfies isn't remembered, so it never costs a later one. Nor is one that firm requests are in the way of.
+- But a firm request that the current item satisfies always stands, and the item stays.
+- The firm requests in the way are those that would be dropped if only they stood, and were ordinary. They're given oldest first.
+- A request that's made twice stands twice, and each is withdrawn by itself.
 - A request of several changes is kept or dropped whole. A dropped request never comes back by itself.
-- A request that the current item satisfies, such as `:to` its own brand, still moves to another item if that costs no earlier request. If it would cost one, the item stays, and the request stands with the others.
+- An ordinary request that the current item satisfies, such as `:to` its own brand, still moves to another item if that costs no earlier request. If it would cost one, the item stays, and the request stands with the others.
 - An item that was seen earlier may come up again.
-- An unknown value is never lower, higher, the same or different. From an item with one, only `:to` can be met on that attribute.
-- Two numbers that are less than `min_change` apart are the same.
+- An unknown value is never lower, higher, the same or different. From an item with one, only `:to` and the limits can be met on that attribute.
+- Two numbers that are less than `min_change` apart are the same. A limit ignores `min_change`, and includes its bound.
 - When no other item satisfies a request, the explanation names the first change that none makes, or else says that the changes only fail together.
 - The remaining items are the other items that satisfy every standing request, even if that leaves no offers.
 - An offer names only a choice's commonest other label, since allowing more would crowd out offers such as "cheaper".
-- An offer is never all losses, and no two offers have just the same items.
+- An offer never contains a limit and is never all losses, and no two offers have just the same items.
 - A bundle without both a gain and a loss is offered only when no true trade-off has anything to add.
 - Ids, names, words and labels are compared exactly, including their case. A catalog is refused if it repeats an id, an attribute's name or a word.
