@@ -1,15 +1,35 @@
 // The ways that one item can differ from another, and which items differ in a given way.
-import ./attribute { Attribute, Value, rise }
+import ./attribute { Amount, Attribute, Value, rise }
 import ./catalog { Catalog }
 import ./rules { are_in, is_change, makes, one_more_change, satisfies }
 
 // Each case names an attribute. `lower` and `higher` are for numbers. `to` is for a choice, and
 // gives the label that's wanted, as in `:to("brand", "Acme")`.
-pub type Change = lower(Text) | higher(Text) | same(Text) | different(Text) | to(Text, Text)
+//
+// The last three are limits. `at_most` and `at_least` are for numbers, and are exact whatever the
+// attribute's `min_change`. `other_than` is for a choice, and gives the label that isn't wanted.
+pub type Change =
+  | lower(Text)
+  | higher(Text)
+  | same(Text)
+  | different(Text)
+  | to(Text, Text)
+  | at_most(Text, Amount)
+  | at_least(Text, Amount)
+  | other_than(Text, Text)
 
 pub fn Change.attribute(self) -> Str {
   match self {
     :lower(name) | :higher(name) | :same(name) | :different(name) | :to(name, _) => name
+    :at_most(name, _) | :at_least(name, _) | :other_than(name, _) => name
+  }
+}
+
+// Whether this change is measured from the value of the item where it's asked for.
+internal fn Change.is_relative(self) -> Bool {
+  match self {
+    :lower(_) | :higher(_) | :same(_) | :different(_) => true
+    :to(_, _) | :at_most(_, _) | :at_least(_, _) | :other_than(_, _) => false
   }
 }
 
@@ -26,6 +46,9 @@ internal fn Change.is_made(self, attribute: Attribute, from: Value, to: Value) -
     :same(_) => from is not :unknown and to is not :unknown and not differ(attribute, from, to)
     :different(_) => differ(attribute, from, to)
     :to(_, wanted) => to is :label(label) and label == wanted
+    :at_most(_, most) => to is :number(amount) and amount <= most
+    :at_least(_, least) => to is :number(amount) and amount >= least
+    :other_than(_, unwanted) => to is :label(label) and label != unwanted
   }
 }
 

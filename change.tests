@@ -34,3 +34,17 @@ test "an item has to make every change" {
   expect ids_making([:lower("price"), :lower("weight")], "Pro") == ["Air", "Go"]
   expect ids_making([:lower("price"), :higher("price")], "Plus").is_empty()
 }
+
+test "a bound is exact and inclusive, whatever min_change is" {
+  expect ids_making([:at_most("weight", 1.75)], "Pro") == ["Plus", "Air", "Go", "Feather"]
+  expect ids_making([:at_most("weight", 1.749999)], "Pro") == ["Air", "Go", "Feather"]
+  expect ids_making([:at_least("weight", 1.8)], "Pro") == ["Pro", "Work", "Mystery"]
+  expect ids_making([:at_least("weight", 1.800001)], "Pro") == ["Work", "Mystery"]
+}
+
+test "a limit is the same from any item, and an unknown value never satisfies one" {
+  from = each("Pro", "Go", "Mystery")
+  expect ids_making([:at_most("price", 900)], from) == ["Work", "Go"]
+  expect ids_making([:at_least("price", 1500)], from) == ["Pro", "Feather"]
+  expect ids_making([:other_than("brand", "Acme")], from) == ["Work", "Go", "Feather"]
+}

@@ -20,7 +20,9 @@ Offer is Shown {
 type Part { column: Size, change: Change }
 
 spec fn Part.is_of(self, catalog: Catalog) -> Bool {
-  suits(catalog, @change) and catalog.column(@change.attribute()) == @column
+  suits(catalog, @change)
+    and catalog.column(@change.attribute()) == @column
+    and @change is :lower(_) | :higher(_) | :to(_, _)
 }
 
 // Whether each feature has its part's appeal, and just the remaining items that make it.

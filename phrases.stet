@@ -35,6 +35,9 @@ internal spec fn word_of(catalog: Catalog, change: Change) -> [u8] {
     (:same(name), _) => "same " + name
     (:different(name), _) => "different " + name
     (:to(name, label), _) => name + " " + label
+    (:at_most(name, most), _) => name + " at most " + most.text().without_trailing_zeros()
+    (:at_least(name, least), _) => name + " at least " + least.text().without_trailing_zeros()
+    (:other_than(name, label), _) => name + " not " + label
     else => ""
   }
 }

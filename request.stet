@@ -47,8 +47,11 @@ internal fn Request.new(catalog: Catalog, changes: [Change], from: Size) -> Requ
     name = change.attribute()
     column = catalog.column(name) else fail :unknown_attribute(name)
     is_choice = catalog.attributes[column].kind is :choice
-    if is_choice and change is :lower(_) | :higher(_) { fail :not_a_number(name) }
-    if not is_choice and change is :to(_, _) { fail :not_a_choice(name) }
+    if is_choice and change is :lower(_) | :higher(_) | :at_most(_, _) | :at_least(_, _) {
+      fail :not_a_number(name)
+    }
+
+    if not is_choice and change is :to(_, _) | :other_than(_, _) { fail :not_a_choice(name) }
   }
 
   Request { changes, from, text: "{describe(catalog, changes)} (from {catalog.items[from].id})" }
@@ -87,7 +90,7 @@ internal fn Request.explain(self, catalog: Catalog, others: [Size]) -> Explanati
   }
 
   column = catalog.column(change.attribute()) else panic("a request's attributes were checked")
-  if change is not :to(_, _) and catalog.value(@from, column) is :unknown {
+  if change.is_relative() and catalog.value(@from, column) is :unknown {
     text = "{catalog.items[@from].id} has no known {change.attribute()} to compare with"
     return Explanation { reason: :unknown_value(change), text }
   }

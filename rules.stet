@@ -126,7 +126,7 @@ internal spec fn is_possible(catalog: Catalog, change: Change, from: Int) -> Boo
 
 // Whether this change is measured from a value that the item doesn't have.
 spec fn lacks_value(catalog: Catalog, change: Change, from: Int) -> Bool {
-  change is not :to(_, _)
+  change is :lower(_) | :higher(_) | :same(_) | :different(_)
     and column_of(catalog, change) is some(column)
     and value_at(catalog, from, column) is :unknown
 }
@@ -253,10 +253,12 @@ internal spec fn is_answer(
     and honors(catalog, earlier, to)
 }
 
-// Whether these changes could be offered: two or three that can be asked for, and not all losses.
+// Whether these changes could be offered: two or three that can be asked for, with no limit among
+// them, and not all losses.
 internal spec fn is_offerable(catalog: Catalog, changes: [Change]) -> Bool {
   is_askable(catalog, changes)
     and 2 <= changes.size <= 3
+    and every change in changes { change is :lower(_) | :higher(_) | :to(_, _) }
     and any change in changes { not is_loss(catalog, change) }
 }
 
@@ -351,7 +353,8 @@ internal spec fn is_askable(catalog: Catalog, changes: [Change]) -> Bool {
 internal spec fn suits(catalog: Catalog, change: Change) -> Bool {
   column_of(catalog, change) is some(column) and match change {
     :lower(_) | :higher(_) => catalog.attributes[column].kind is :number(_)
-    :to(_, _) => catalog.attributes[column].kind is :choice
+    :at_most(_, _) | :at_least(_, _) => catalog.attributes[column].kind is :number(_)
+    :to(_, _) | :other_than(_, _) => catalog.attributes[column].kind is :choice
     :same(_) | :different(_) => true
   }
 }
@@ -363,6 +366,7 @@ internal spec fn column_of(catalog: Catalog, change: Change) -> Int? {
 spec fn name_in(change: Change) -> [u8] {
   match change {
     :lower(name) | :higher(name) | :same(name) | :different(name) | :to(name, _) => name
+    :at_most(name, _) | :at_least(name, _) | :other_than(name, _) => name
   }
 }
 
@@ -378,6 +382,9 @@ internal spec fn is_change(
   after: Value,
 ) -> Bool {
   if change is :to(_, wanted) { return after is :label(label) and label == wanted }
+  if change is :other_than(_, unwanted) { return after is :label(label) and label != unwanted }
+  if change is :at_most(_, bound) { return after is :number(n) and n.units <= bound.units }
+  if change is :at_least(_, bound) { return after is :number(n) and n.units >= bound.units }
 
   if attribute.kind is :number(scale) and before is :number(a) and after is :number(b) {
     least = max(scale.min_change.units, 1)

@@ -227,3 +227,30 @@ test "a copy of a session goes its own way" {
   _ = session.say("cheaper")
   expect before.item().id == "Pro" and before.requests.is_empty()
 }
+
+fn Session.remaining_ids(self) -> List<Text> { @remaining().map(to => @catalog.items[to].id) }
+
+test "a limit moves to an item that's within it by less than min_change" {
+  var session = at("Pro")
+  expect session.ask([:at_most("weight", 1.75)]).item.id == "Plus"
+}
+
+test "a limit needs no value to compare with" {
+  var session = at("Mystery")
+  expect session.ask([:at_least("price", 1500)]).item.id == "Feather"
+  expect session.remaining_ids() == ["Pro"]
+  expect explanation_at("Mystery", [:at_most("price", 5)]).reason == :no_item(:at_most("price", 5))
+}
+
+test "a limit may be bundled with other changes" {
+  why = explanation_at("Work", [:higher("weight"), :other_than("brand", "Bolt")])
+  expect "{why}" == `no other item fits all of "heavier, with brand not Bolt" at once`
+}
+
+test "a limit on the wrong kind of attribute is refused, and changes nothing" {
+  var session = at("Work")
+  expect session.ask([:at_most("brand", 3)]) fails :not_a_number("brand")
+  expect session.ask([:at_least("brand", 3)]) fails :not_a_number("brand")
+  expect session.ask([:other_than("price", "Acme")]) fails :not_a_choice("price")
+  expect session.item().id == "Work" and session.requests.is_empty()
+}

@@ -61,6 +61,9 @@ fn word_for(catalog: Catalog, change: Change) -> Text {
     :same(name) => "same {name}"
     :different(name) => "different {name}"
     :to(name, label) => "{name} {label}"
+    :at_most(name, most) => "{name} at most {most.text().without_trailing_zeros()}"
+    :at_least(name, least) => "{name} at least {least.text().without_trailing_zeros()}"
+    :other_than(name, label) => "{name} not {label}"
   }
 }
 

@@ -31,9 +31,12 @@ fn random_cell(edit rng: random.Rng) -> Int? {
 
 fn World.random_change(self, edit rng: random.Rng) -> Change {
   column = rng.below(@columns.size)
-  match rng.below(6) {
+  match rng.below(8) {
     0 => :same("{column}")
     1 => :different("{column}")
+    6 | 7 if @columns[column].is_choice => :other_than("{column}", "{rng.below(6) - 2}")
+    6 => :at_most("{column}", amount(rng.below(6) - 2))
+    7 => :at_least("{column}", amount(rng.below(6) - 2))
     _ if @columns[column].is_choice => :to("{column}", "{rng.below(6) - 2}")
     2 | 3 => :lower("{column}")
     else => :higher("{column}")
@@ -89,6 +92,9 @@ fn World.satisfies(self, changes: [Change], from: Int, to: Int) -> Bool {
     :same(name) => @trend(name, from, to) == 0
     :different(name) => @trend(name, from, to) is some(trend) and trend != 0
     :to(name, label) => @rows[to][column_of(name)] is some(n) and "{n}" == label
+    :other_than(name, label) => @rows[to][column_of(name)] is some(n) and "{n}" != label
+    :at_most(name, bound) => @rows[to][column_of(name)] is some(n) and amount(n) <= bound
+    :at_least(name, bound) => @rows[to][column_of(name)] is some(n) and amount(n) >= bound
   })
 }
 
@@ -190,6 +196,11 @@ fn Model.rank(self, changes: [Change], earlier: [Offer]) -> (Bool, Int, Int)? {
   (appeals.has(1) and appeals.has(-1), news, makers.size)
 }
 
+fn read_amount(text: Str) -> Amount {
+  expect not (text.contains(".") and text.ends_with("0"))
+  Amount.read(text) else panic("a buyer couldn't read this amount")
+}
+
 // Reads a list such as "a, b and c" as a buyer would, and expects it to be punctuated that way.
 fn read_list(text: Str) -> List<Change> {
   (front, last) = text.cut_text(" and ")
@@ -200,6 +211,9 @@ fn read_list(text: Str) -> List<Change> {
     ["same", name] => :same(name)
     ["different", name] => :different(name)
     [name, label] => :to(name, label)
+    [name, "not", label] => :other_than(name, label)
+    [name, "at", "most", bound] => :at_most(name, read_amount(bound))
+    [name, "at", "least", bound] => :at_least(name, read_amount(bound))
     else => panic("a buyer couldn't read this")
   })
 }
@@ -246,7 +260,8 @@ fn Model.check_explanation(self, why: Explanation, changes: [Change]) {
   }
 
   name = change.attribute()
-  if change is not :to(_, _) and @world.rows[@current][column_of(name)] is none {
+  compares = change is :lower(_) | :higher(_) | :same(_) | :different(_)
+  if compares and @world.rows[@current][column_of(name)] is none {
     expect why.reason == :unknown_value(change)
     expect text == "{@current} has no known {name} to compare with"
   } else {
