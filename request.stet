@@ -2,11 +2,17 @@
 import ./catalog { Catalog }
 import ./change { Change, narrow }
 import ./rules { are_in, explains, is_askable, is_possible, is_request, meets }
-import ./wording { describe }
+import ./wording { describe, listed }
 
 // A request is measured from the item that the buyer was looking at, for as long as it stands. So
 // "cheaper" at a $900 item goes on meaning "under $900". `from` is that item's position.
-pub data Request { changes: List<Change>, from: Size, text: Text }
+pub data Request {
+  changes: List<Change>,
+  from: Size,
+  text: Text,
+  // A firm request is never dropped.
+  is_firm: Bool = false,
+}
 
 Request is Shown {
   fn text(self) -> Text { @text }
@@ -34,12 +40,15 @@ RequestError is Shown {
   }
 }
 
-internal fn Request.new(catalog: Catalog, changes: [Change], from: Size) -> Request
+internal fn Request.new(catalog: Catalog, changes: [Change], from: Size, is_firm: Bool) -> Request
     fails RequestError {
   proved require from < catalog.items.size
   claim succeeds == is_askable(catalog, changes)
   claim if succeeds {
-    result.changes == changes and result.from == from and is_request(catalog, result)
+    result.changes == changes
+      and result.from == from
+      and result.is_firm == is_firm
+      and is_request(catalog, result)
   }
 
   if changes.is_empty() { fail :no_changes }
@@ -54,7 +63,8 @@ internal fn Request.new(catalog: Catalog, changes: [Change], from: Size) -> Requ
     if not is_choice and change is :to(_, _) | :other_than(_, _) { fail :not_a_choice(name) }
   }
 
-  Request { changes, from, text: "{describe(catalog, changes)} (from {catalog.items[from].id})" }
+  text = "{describe(catalog, changes)} (from {catalog.items[from].id})"
+  Request { changes, from, text, is_firm }
 }
 
 internal fn Request.is_met_by(self, catalog: Catalog, position: Size) -> Bool {
@@ -70,6 +80,9 @@ pub type Reason =
   | no_item(Change)        // No other item makes this change, even by itself.
   | not_together           // Each change is made by some other item, but none makes them all.
   | already_fits           // Only the current item satisfies this and every earlier request.
+  | firm_and_met           // The request is firm, and the current item satisfies it.
+  // Each item that satisfies the request breaks a firm one. These are in the way, oldest first.
+  | firm_in_the_way(List<Request>)
 
 pub data Explanation { reason: Reason, text: Text }
 
@@ -109,4 +122,24 @@ internal fn Request.explain_already_fits(self, catalog: Catalog) -> Explanation 
   id = catalog.items[@from].id
   text = "only {id} fits \"{describe(catalog, @changes)}\" along with the earlier requests"
   Explanation { reason: :already_fits, text }
+}
+
+// Explains a firm request that the current item satisfies.
+internal fn Request.explain_firm_and_met(self, catalog: Catalog) -> Explanation {
+  proved require is_request(catalog, self)
+  claim result.reason is :firm_and_met and explains(catalog, @changes, @from, result)
+
+  text = "{catalog.items[@from].id} already fits \"{describe(catalog, @changes)}\""
+  Explanation { reason: :firm_and_met, text }
+}
+
+// Explains a request that no item satisfies without breaking one of these firm requests.
+internal fn Request.explain_in_the_way(self, catalog: Catalog, firm: [Request]) -> Explanation {
+  proved require is_request(catalog, self) and not firm.is_empty()
+  claim result.reason is :firm_in_the_way(named) and named == firm
+  claim explains(catalog, @changes, @from, result)
+
+  names = listed(firm.map(request => "\"{request.text}\"")) else panic("a request is in the way")
+  text = "no other item fits \"{describe(catalog, @changes)}\" without giving up {names}"
+  Explanation { reason: :firm_in_the_way(firm), text }
 }

@@ -4,7 +4,7 @@ import ./attribute { Attribute, Better, Item, Value }
 import ./catalog { Catalog }
 import ./change { Change }
 import ./offer { Offer }
-import ./phrases { phrase }
+import ./phrases { in_a_row, phrase }
 import ./request { Explanation, Request }
 import ./session { Session, Step }
 
@@ -92,6 +92,16 @@ internal spec fn explains(
           + ` fits "`
           + phrase(catalog, changes)
           + `" along with the earlier requests`
+    }
+    :firm_and_met => {
+      why.text == catalog.items[from].id + ` already fits "` + phrase(catalog, changes) + `"`
+    }
+    :firm_in_the_way(firm) => {
+      why.text
+        == `no other item fits "`
+          + phrase(catalog, changes)
+          + `" without giving up `
+          + in_a_row(firm.map(request => `"` + request.text + `"`))
     }
     :not_together => {
       every change in changes { is_possible(catalog, change, from) }

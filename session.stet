@@ -53,7 +53,7 @@ pub fn Session.item(self) -> read Item {
 }
 
 // Asks for one change by its word, such as "cheaper".
-pub fn Session.say(edit self, word: Str) -> Step fails RequestError {
+pub fn Session.say(edit self, word: Str, firm: Bool = false) -> Step fails RequestError {
   spec before = old self
 
   claim terminates
@@ -77,30 +77,43 @@ pub fn Session.say(edit self, word: Str) -> Step fails RequestError {
   }
 
   change = change_for(@catalog.attributes, word) else fail :unknown_word(word)
-  @ask([change])
+  @ask([change], firm)
 }
 
 // Moves to the most similar item that makes all of these changes, and that honors the earlier
 // requests. If only the current item does, it stays. If none does, those in the way are dropped.
-pub fn Session.ask(edit self, changes: [Change]) -> Step fails RequestError {
+//
+// A firm request is never dropped, so the item stays when one is in the way. Making one that the
+// current item satisfies doesn't move it either.
+pub fn Session.ask(edit self, changes: [Change], firm: Bool = false) -> Step fails RequestError {
   claim terminates
   claim succeeds == is_askable(old @catalog, changes)
   claim if succeeds { is_step(old self, changes, result, self) } else { identical(self, old self) }
 
-  latest = Request.new(@catalog, changes, @position)
-  candidates = narrow(@catalog, @others(), changes, @position)
-  if candidates.is_empty() {
-    explanation = latest.explain(@catalog, @others())
-    return Step { item: @item(), explanation, offers: @offers() }
+  latest = Request.new(@catalog, changes, @position, firm)
+  is_met = latest.is_met_by(@catalog, @position)
+  if firm and is_met {
+    @requests.push(latest)
+    return @stay(latest.explain_firm_and_met(@catalog))
   }
 
-  (dropped, honoring) = honor_newest(@catalog, candidates, @requests)
+  candidates = narrow(@catalog, @others(), changes, @position)
+  if candidates.is_empty() { return @stay(latest.explain(@catalog, @others())) }
+
+  // The firm requests go first. Unless one is in the way, all of `allowed` satisfy them, so only
+  // ordinary ones are dropped.
+  firm_requests = @requests.filter(request => request.is_firm)
+  (in_the_way, allowed) = honor_newest(@catalog, candidates, firm_requests)
+  (dropped, honoring) = honor_newest(@catalog, allowed, @requests)
 
   // The current item honors every earlier request, and may satisfy this one too, as with :same.
-  if not dropped.is_empty() and latest.is_met_by(@catalog, @position) {
-    explanation = latest.explain_already_fits(@catalog)
+  if is_met and not dropped.is_empty() {
     @requests.push(latest)
-    return Step { item: @item(), explanation, offers: @offers() }
+    return @stay(latest.explain_already_fits(@catalog))
+  }
+
+  if not in_the_way.is_empty() {
+    return @stay(latest.explain_in_the_way(@catalog, in_the_way))
   }
 
   next = nearest(@catalog, honoring, @position)
@@ -109,6 +122,10 @@ pub fn Session.ask(edit self, changes: [Change]) -> Step fails RequestError {
   @requests.push(latest)
   @position = next
   Step { item: @item(), dropped, offers: @offers() }
+}
+
+fn Session.stay(self, take explanation: Explanation) -> Step {
+  Step { item: @item(), explanation, offers: @offers() }
 }
 
 // Returns the trade-offs that the remaining items make. Each step includes these, so this is mainly

@@ -67,7 +67,7 @@ fn word_for(catalog: Catalog, change: Change) -> Text {
   }
 }
 
-fn listed(words: [Text]) -> Text? {
+internal fn listed(words: [Text]) -> Text? {
   claim if result is some(text) {
     words.size > 0 and text == in_a_row(words)
   } else {

@@ -1,6 +1,6 @@
 // Compares the package, through its public calls, with a slow model that shares none of its code.
 import critique {
-  Amount, Attribute, Catalog, Change, Explanation, Item, Offer, Request, Session, Value,
+  Amount, Attribute, Catalog, Change, Explanation, Item, Offer, Request, Session, Step, Value,
 }
 import random
 
@@ -9,7 +9,7 @@ type Column { is_choice: Bool, weight: Int, margin: Int, better: Int }
 
 // A cell is a number, or for a choice a label's name. None means unknown.
 type World { columns: List<Column>, rows: List<List<Int?>> }
-type Asked { changes: List<Change>, from: Int }
+type Asked { changes: List<Change>, from: Int, is_firm: Bool = false }
 type Model { world: World, max_offers: Size, current: Int, asked: List<Asked> = [] }
 
 // There are few values, so that ties and conflicts are common.
@@ -121,25 +121,46 @@ fn Model.others_satisfying(self, requests: [Asked]) -> List<Int> {
   })
 }
 
-// Returns the requests that were dropped, or none if the item stayed.
-fn Model.ask(edit self, changes: [Change]) -> List<Asked>? {
-  latest = Asked { changes, from: @current }
-  if @others_satisfying([latest]).is_empty() { return none }
+type Answer = firm_and_met | no_item | only_fit | in_the_way(List<Asked>) | moved(List<Asked>)
 
-  earlier = copy @asked
-  @asked.push(latest)
-  current_fits = @asked.all(request => @world.satisfies(request.changes, request.from, @current))
-  if current_fits and @others_satisfying(@asked).is_empty() { return none }
-
-  var dropped = List<Asked>()
-  @asked = [latest]
-  for request in reverse earlier {
-    @asked.insert(0, request)
-    if @others_satisfying(@asked).is_empty() { dropped.insert(0, @asked.remove(0)) }
+fn Model.ask(edit self, changes: [Change], is_firm: Bool) -> Answer {
+  latest = Asked { changes, from: @current, is_firm }
+  if is_firm and @world.satisfies(changes, @current, @current) {
+    @asked.push(latest)
+    return :firm_and_met
   }
 
+  if @others_satisfying([latest]).is_empty() { return :no_item }
+
+  all = @asked + [latest]
+  current_fits = all.all(request => @world.satisfies(request.changes, request.from, @current))
+  if current_fits and @others_satisfying(all).is_empty() {
+    @asked = all
+    return :only_fit
+  }
+
+  firm = @asked.filter(request => request.is_firm)
+  if @others_satisfying(firm + [latest]).is_empty() { return :in_the_way(@clashes(firm, [latest])) }
+
+  dropped = @clashes(@asked.filter(request => not request.is_firm), firm + [latest])
+  @asked = @asked.filter(request => not dropped.has(request)) + [latest]
   @current = @others_satisfying(@asked).sorted_by(i => (@world.distance(@current, i), i))[0]
-  dropped
+  :moved(dropped)
+}
+
+// Tries adding each request to the kept ones, newest first, and returns those that leave no item.
+fn Model.clashes(self, requests: [Asked], take kept: List<Asked>) -> List<Asked> {
+  var clashes = List<Asked>()
+  for request in reverse requests {
+    kept.insert(0, request)
+    if @others_satisfying(kept).is_empty() { clashes.insert(0, kept.remove(0)) }
+  }
+
+  clashes
+}
+
+fn as_asked(requests: [Request]) -> List<Asked> {
+  requests.map(r => Asked { changes: r.changes, from: r.from, is_firm: r.is_firm })
 }
 
 // Returns the remaining items that make these changes.
@@ -240,15 +261,51 @@ fn World.check_request(self, request: Request) {
   expect "{request}" == request.text
 }
 
-fn Model.check_explanation(self, why: Explanation, changes: [Change]) {
-  text = "{why}"
-  if not @others_satisfying([Asked { changes, from: @current }]).is_empty() {
-    expect why.reason == :already_fits
-    words = between(text, "only {@current} fits \"", `" along with the earlier requests`)
-    @world.check_words(words, changes)
+fn Model.check_answer(self, step: Step, changes: [Change], answer: Answer) {
+  why = step.explanation else {
+    expect answer == :moved(as_asked(step.dropped))
     return
   }
 
+  expect step.dropped.is_empty()
+  (prefix, suffix) = match why.reason {
+    :firm_and_met => {
+      expect answer == :firm_and_met
+      ("{@current} already fits", "")
+    }
+    :already_fits => {
+      expect answer == :only_fit
+      ("only {@current} fits", " along with the earlier requests")
+    }
+    :firm_in_the_way(requests) => {
+      expect answer == :in_the_way(as_asked(requests))
+      ("no other item fits", " without giving up {quoted_list(requests)}")
+    }
+    :unknown_value(_) | :no_item(_) | :not_together => {
+      expect answer == :no_item
+      @check_unmet(why, changes)
+      return
+    }
+  }
+
+  @world.check_words(between("{why}", "{prefix} \"", "\"{suffix}"), changes)
+}
+
+fn quoted_list(requests: [Request]) -> Text {
+  var text = ""
+  for at, request in requests {
+    if at > 0 {
+      text.add(if at == requests.size - 1 { " and " } else { ", " })
+    }
+
+    text.add("\"{request}\"")
+  }
+
+  text
+}
+
+fn Model.check_unmet(self, why: Explanation, changes: [Change]) {
+  text = "{why}"
   unmet = changes.first_where(change => {
     @others_satisfying([Asked { changes: [change], from: @current }]).is_empty()
   })
@@ -295,7 +352,10 @@ fn walk(seed: u64, size: Size, width: Size, max_offers: Size) {
   var offers = session.offers()
   model.check_offers(offers)
 
-  for _ in 0..10 {
+  // Some walks have only ordinary requests.
+  is_plain = rng.below(3) == 0
+  for _ in 0..16 {
+    firm = not is_plain and rng.below(3) == 0
     takes_offer = not offers.is_empty() and rng.below(4) == 0
     changes = if takes_offer {
       copy offers[rng.below(offers.size)].changes
@@ -304,19 +364,17 @@ fn walk(seed: u64, size: Size, width: Size, max_offers: Size) {
     }
 
     step = match changes {
-      [:lower(name)] if rng.below(2) == 0 => session.say("less {name}")
-      [:higher(name)] if rng.below(2) == 0 => session.say("more {name}")
-      else => session.ask(changes)
+      [:lower(name)] if rng.below(2) == 0 => session.say("less {name}", firm)
+      [:higher(name)] if rng.below(2) == 0 => session.say("more {name}", firm)
+      else => session.ask(changes, firm)
     }
 
-    dropped = model.ask(changes)
+    answer = model.ask(changes, firm)
     expect step.item.id == "{model.current}" and session.position == model.current
-    expect (step.explanation is none) == (dropped is not none)
-    expect step.dropped.map(r => Asked { changes: r.changes, from: r.from }) == (dropped else [])
-    expect session.requests.map(r => Asked { changes: r.changes, from: r.from }) == model.asked
+    model.check_answer(step, changes, answer)
+    expect as_asked(session.requests) == model.asked
     expect session.remaining().map(i => Int(i)) == model.others_satisfying(model.asked)
     if takes_offer { expect step.explanation is none and step.dropped.is_empty() }
-    if step.explanation is some(why) { model.check_explanation(why, changes) }
     for request in step.dropped + session.requests { world.check_request(request) }
     model.check_offers(step.offers)
     offers = step.offers
