@@ -12,6 +12,9 @@ pub data Request {
   text: Text,
   // A firm request is never dropped.
   is_firm: Bool = false,
+  // The same request may stand more than once. This tells those apart, so that any one of them can
+  // be withdrawn.
+  repeat: Size = 0,
 }
 
 Request is Shown {
@@ -26,6 +29,7 @@ pub type RequestError =
   | unknown_attribute(Text)
   | not_a_number(Text)
   | not_a_choice(Text)
+  | not_standing(Text)
 
 RequestError is Shown {
   fn text(self) -> Text {
@@ -36,14 +40,21 @@ RequestError is Shown {
       :unknown_attribute(name) => "no attribute is named \"{name}\""
       :not_a_number(name) => "{name} isn't a number, so it can't be lower or higher"
       :not_a_choice(name) => "{name} isn't a choice, so it has no labels"
+      :not_standing(text) => "\"{text}\" isn't a request that stands"
     }
   }
 }
 
-internal fn Request.new(catalog: Catalog, changes: [Change], from: Size, is_firm: Bool) -> Request
-    fails RequestError {
+internal fn Request.new(
+  catalog: Catalog,
+  standing: [Request],
+  changes: [Change],
+  from: Size,
+  is_firm: Bool,
+) -> Request fails RequestError {
   proved require from < catalog.items.size
   claim succeeds == is_askable(catalog, changes)
+  claim if succeeds { not standing.has(result) }
   claim if succeeds {
     result.changes == changes
       and result.from == from
@@ -64,7 +75,20 @@ internal fn Request.new(catalog: Catalog, changes: [Change], from: Size, is_firm
   }
 
   text = "{describe(catalog, changes)} (from {catalog.items[from].id})"
-  Request { changes, from, text, is_firm }
+  repeats = standing.filter(request => request.text == text).map(request => request.repeat)
+  Request { changes, from, text, is_firm, repeat: least_unused(repeats) }
+}
+
+// Unlike a counter, this can't overflow however long a session goes on.
+fn least_unused(numbers: [Size]) -> Size {
+  claim not numbers.has(result)
+
+  var least = 0
+  for number in numbers.sorted() {
+    if number == least { least += 1 }
+  }
+
+  least
 }
 
 internal fn Request.is_met_by(self, catalog: Catalog, position: Size) -> Bool {

@@ -7,4 +7,5 @@ test message {
   :unknown_attribute("color") => `no attribute is named "color"`
   :not_a_number("brand")      => "brand isn't a number, so it can't be lower or higher"
   :not_a_choice("price")      => "price isn't a choice, so it has no labels"
+  :not_standing("cheaper")    => `"cheaper" isn't a request that stands`
 }

@@ -90,7 +90,7 @@ pub fn Session.ask(edit self, changes: [Change], firm: Bool = false) -> Step fai
   claim succeeds == is_askable(old @catalog, changes)
   claim if succeeds { is_step(old self, changes, result, self) } else { identical(self, old self) }
 
-  latest = Request.new(@catalog, changes, @position, firm)
+  latest = Request.new(@catalog, @requests, changes, @position, firm)
   is_met = latest.is_met_by(@catalog, @position)
   if firm and is_met {
     @requests.push(latest)
@@ -126,6 +126,14 @@ pub fn Session.ask(edit self, changes: [Change], firm: Bool = false) -> Step fai
 
 fn Session.stay(self, take explanation: Explanation) -> Step {
   Step { item: @item(), explanation, offers: @offers() }
+}
+
+// Withdraws one request that stands, such as one that an explanation gave as in the way, and
+// returns the offers as they now are. The item stays.
+pub fn Session.withdraw(edit self, request: Request) -> List<Offer> fails RequestError {
+  at = @requests.find(request) else fail :not_standing(request.text)
+  _ = @requests.remove(at)
+  @offers()
 }
 
 // Returns the trade-offs that the remaining items make. Each step includes these, so this is mainly

@@ -344,6 +344,12 @@ fn Model.check_offers(self, offers: [Offer]) {
   if offers.size < @max_offers { expect bundles.all(bundle => @rank(bundle, offers) is none) }
 }
 
+// Expects that a copy of the session moves, once the requests in the way are withdrawn.
+fn check_way_clears(take session: Session, in_the_way: [Request], changes: [Change], firm: Bool) {
+  for request in in_the_way { _ = session.withdraw(request) }
+  expect session.ask(changes, firm).explanation is none
+}
+
 fn walk(seed: u64, size: Size, width: Size, max_offers: Size) {
   var rng = random.new(seed)
   world = random_world(edit rng, size, width)
@@ -352,7 +358,7 @@ fn walk(seed: u64, size: Size, width: Size, max_offers: Size) {
   var offers = session.offers()
   model.check_offers(offers)
 
-  // Some walks have only ordinary requests.
+  // Some walks have only ordinary requests, and withdraw none.
   is_plain = rng.below(3) == 0
   for _ in 0..16 {
     firm = not is_plain and rng.below(3) == 0
@@ -378,6 +384,17 @@ fn walk(seed: u64, size: Size, width: Size, max_offers: Size) {
     for request in step.dropped + session.requests { world.check_request(request) }
     model.check_offers(step.offers)
     offers = step.offers
+    if step.explanation?.reason is some(:firm_in_the_way(requests)) {
+      check_way_clears(session, requests, changes, firm)
+    }
+
+    if not is_plain and not model.asked.is_empty() and rng.below(4) == 0 {
+      at = rng.below(model.asked.size)
+      offers = session.withdraw(session.requests[at])
+      _ = model.asked.remove(at)
+      expect session.position == model.current and as_asked(session.requests) == model.asked
+      model.check_offers(offers)
+    }
   }
 }
 
