@@ -55,6 +55,7 @@ internal fn offers_among(
   claim every offer in result {
     is_offerable(catalog, offer.changes)
       and offer.text == phrase(catalog, offer.changes)
+      and not satisfies(catalog, offer.changes, from, from)
       and offer.count > 0
       and offer.count == remaining.count(to => satisfies(catalog, offer.changes, from, to))
   }
@@ -166,7 +167,10 @@ fn offer_of(catalog: Catalog, changes: [Change], remaining: [Size], from: Size) 
 // pad every offer and say nothing.
 fn possible_parts(catalog: Catalog, remaining: [Size], from: Size) -> List<Part> {
   proved require from < catalog.items.size and are_in(catalog, remaining)
-  claim every part in result { part.is_of(catalog) }
+  claim every part in result {
+    part.is_of(catalog) and not makes(catalog, part.change, from, from)
+  }
+
   claim has_every_number(catalog.attributes, result)
 
   var parts = List<Part>()
@@ -188,6 +192,7 @@ fn possible_parts(catalog: Catalog, remaining: [Size], from: Size) -> List<Part>
 fn commonest_other_label(catalog: Catalog, column: Size, remaining: [Size], from: Size) -> Text? {
   proved require from < catalog.items.size and are_in(catalog, remaining)
   proved require column < catalog.attributes.size
+  claim if catalog.value(from, column) is :label(own) { result != own }
 
   current = catalog.value(from, column)
   var counts = Map<Text, Int>()

@@ -2,9 +2,9 @@
 import ./rules { is_answer }
 import ./session { Session, Step }
 
-// An offer is always accepted, gives what it said, and never costs a request. This returns none if
-// there's no offer at `pick`.
-pub fn take_offer(edit session: Session, pick: Size) -> Step? {
+// An offer is always accepted, gives what it said, and never costs a request, even as a firm one.
+// This returns none if there's no offer at `pick`.
+pub fn take_offer(edit session: Session, pick: Size, firm: Bool) -> Step? {
   spec before = old session
   claim succeeds
   claim if succeeds { (result is none) == (pick >= before.offers().size) }
@@ -26,5 +26,5 @@ pub fn take_offer(edit session: Session, pick: Size) -> Step? {
     is_answer(session.catalog, session.requests, offer.changes, session.position, to)
   }
 
-  session.ask(offer.changes)
+  session.ask(offer.changes, firm)
 }

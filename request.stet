@@ -83,8 +83,11 @@ internal fn Request.new(
 fn least_unused(numbers: [Size]) -> Size {
   claim not numbers.has(result)
 
+  sorted = numbers.sorted()
   var least = 0
-  for number in numbers.sorted() {
+  for at, number in sorted {
+    invariant least <= at and not sorted[..at].has(least)
+
     if number == least { least += 1 }
   }
 
@@ -118,6 +121,7 @@ Explanation is Shown {
 internal fn Request.explain(self, catalog: Catalog, others: [Size]) -> Explanation {
   proved require is_request(catalog, self) and are_in(catalog, others)
   proved require every to in 0..catalog.items.size { others.has(to) == (to != @from) }
+  claim result.reason is :unknown_value(_) | :no_item(_) | :not_together
   claim explains(catalog, @changes, @from, result)
 
   unmet = @changes.first_where(change => narrow(catalog, others, [change], @from).is_empty())

@@ -9,7 +9,13 @@ import ./request { Explanation, Request }
 import ./session { Session, Step }
 
 // Whether asking for these changes may take a session from `before` to `after`, with this step.
-internal spec fn is_step(before: Session, changes: [Change], step: Step, after: Session) -> Bool {
+internal spec fn is_step(
+  before: Session,
+  changes: [Change],
+  firm: Bool,
+  step: Step,
+  after: Session,
+) -> Bool {
   identical(after.catalog, before.catalog)
     and after.max_offers == before.max_offers
     and identical(step.item, after.catalog.items[after.position])
@@ -17,8 +23,16 @@ internal spec fn is_step(before: Session, changes: [Change], step: Step, after: 
     and if not step.dropped.is_empty() { not can_keep_all(before, changes) }
     and is_accounted_for(before, step.dropped, after)
     and if step.explanation is some(why) { explains(before.catalog, changes, before.position, why) }
+    and (step.explanation?.reason is some(:firm_and_met))
+      == (firm and satisfies(before.catalog, changes, before.position, before.position))
     and match step.explanation?.reason {
-      none => is_move(before, changes, step.dropped, after)
+      none => is_move(before, changes, firm, step.dropped, after)
+      some(:firm_and_met) => is_added(before, changes, firm, step.dropped, after)
+      some(:firm_in_the_way(named)) => {
+        identical(after, before)
+          and step.dropped.is_empty()
+          and are_in_the_way(before, changes, named)
+      }
       some(:already_fits) => is_only_fit(before, changes, step.dropped, after)
       else => is_stay(before, changes, step.dropped, after)
     }
@@ -47,6 +61,19 @@ spec fn is_stay(before: Session, changes: [Change], dropped: [Request], after: S
   }
 }
 
+// Whether the item stays, and the request stands after all of the earlier ones.
+spec fn is_added(
+  before: Session,
+  changes: [Change],
+  firm: Bool,
+  dropped: [Request],
+  after: Session,
+) -> Bool {
+  after.position == before.position
+    and dropped.is_empty()
+    and is_recorded(before, changes, firm, before.requests, after)
+}
+
 // When the current item satisfies the request, and others do too but each breaks an earlier one,
 // the item stays and the request stands with the rest.
 spec fn is_only_fit(
@@ -58,9 +85,7 @@ spec fn is_only_fit(
   catalog = before.catalog
   from = before.position
 
-  after.position == from
-    and dropped.is_empty()
-    and is_recorded(before, changes, before.requests, after)
+  is_added(before, changes, false, dropped, after)
     and satisfies(catalog, changes, from, from)
     and any other in 0..catalog.items.size { is_answer(catalog, [], changes, from, other) }
     and every other in 0..catalog.items.size {
@@ -68,11 +93,45 @@ spec fn is_only_fit(
     }
 }
 
+internal spec fn are_distinct(requests: [Request]) -> Bool {
+  every i, request in requests {
+    every j in 0..i { requests[j] != request }
+  }
+}
+
+internal spec fn firm_among(requests: [Request]) -> [Request] {
+  requests.filter(request => request.is_firm)
+}
+
+// Whether no item satisfies a request along with the firm ones, and `named` is what a move would
+// drop if only those stood, and were ordinary.
+internal spec fn are_in_the_way(session: Session, changes: [Change], named: [Request]) -> Bool {
+  catalog = session.catalog
+  from = session.position
+  firm = firm_among(session.requests)
+
+  every other in 0..catalog.items.size {
+    not (satisfies(catalog, changes, from, other) and honors(catalog, firm, other))
+  }
+    and any to in 0..catalog.items.size {
+      is_answer(catalog, [], changes, from, to)
+        and named == firm.filter(request => not meets(catalog, request, to))
+        and drops_only_clashes(catalog, [], firm, changes, from, to)
+    }
+}
+
 // Whether the requests that stand are the kept ones, followed by this one.
-spec fn is_recorded(before: Session, changes: [Change], kept: [Request], after: Session) -> Bool {
+spec fn is_recorded(
+  before: Session,
+  changes: [Change],
+  firm: Bool,
+  kept: [Request],
+  after: Session,
+) -> Bool {
   after.requests.last() is some(last)
     and last.changes == changes
     and last.from == before.position
+    and last.is_firm == firm
     and after.requests[..after.requests.size - 1] == kept
 }
 
@@ -141,7 +200,13 @@ spec fn lacks_value(catalog: Catalog, change: Change, from: Int) -> Bool {
     and value_at(catalog, from, column) is :unknown
 }
 
-spec fn is_move(before: Session, changes: [Change], dropped: [Request], after: Session) -> Bool {
+spec fn is_move(
+  before: Session,
+  changes: [Change],
+  firm: Bool,
+  dropped: [Request],
+  after: Session,
+) -> Bool {
   catalog = before.catalog
   from = before.position
   to = after.position
@@ -149,7 +214,7 @@ spec fn is_move(before: Session, changes: [Change], dropped: [Request], after: S
   kept = earlier.filter(request => meets(catalog, request, to))
 
   // The requests that the new item satisfies stand and the rest are reported, each in its order.
-  is_recorded(before, changes, kept, after)
+  is_recorded(before, changes, firm, kept, after)
     and dropped == earlier.filter(request => not meets(catalog, request, to))
     // The new item satisfies the requests that stand, and is the first of the nearest that do.
     and is_answer(catalog, kept, changes, from, to)
@@ -158,14 +223,16 @@ spec fn is_move(before: Session, changes: [Change], dropped: [Request], after: S
         (catalog.distance(from, to), to) <= (catalog.distance(from, other), other)
       }
     }
-    and drops_only_clashes(catalog, earlier, changes, from, to)
+    and honors(catalog, firm_among(earlier), to)
+    and drops_only_clashes(catalog, firm_among(earlier), earlier, changes, from, to)
 }
 
 // Whether each earlier request that the item at `to` breaks was in the way: no item, not even the
-// current one, satisfies it along with the latest and the newer ones that were kept. The older ones
-// have no say.
+// current one, satisfies it along with the firm ones, the latest and the newer ones that were kept.
+// The other older ones have no say.
 internal spec fn drops_only_clashes(
   catalog: Catalog,
+  firm: [Request],
   earlier: [Request],
   changes: [Change],
   from: Int,
@@ -175,6 +242,7 @@ internal spec fn drops_only_clashes(
     meets(catalog, request, to) or every other in 0..catalog.items.size {
       not (satisfies(catalog, changes, from, other)
         and meets(catalog, request, other)
+        and honors(catalog, firm, other)
         and keeps_up(catalog, earlier[at + 1..], to, other))
     }
   }
@@ -287,8 +355,8 @@ spec fn better_way(catalog: Catalog, change: Change) -> Better {
   if catalog.attributes[column].kind is :number(scale) { scale.better } else { :neither }
 }
 
-// Whether each offer can be taken, says its changes, and its count is how many items would answer
-// it with no request dropped, and isn't 0.
+// Whether each offer can be taken, leads away from this item, says its changes, and its count is
+// how many items would answer it with no request dropped, and isn't 0.
 internal spec fn are_counted(
   catalog: Catalog,
   offers: [Offer],
@@ -298,6 +366,7 @@ internal spec fn are_counted(
   every offer in offers {
     is_offerable(catalog, offer.changes)
       and offer.text == phrase(catalog, offer.changes)
+      and not satisfies(catalog, offer.changes, from, from)
       and offer.count > 0
       and offer.count == range_list(0, catalog.items.size)
         .count(to => is_answer(catalog, requests, offer.changes, from, to))

@@ -5,8 +5,9 @@ import ./change { Change, narrow }
 import ./offer { Offer, offers_among }
 import ./request { Explanation, Request, RequestError }
 import ./rules {
-  are_in, are_offers, is_request, count_remaining, drops_only_clashes, honors, is_answer,
-  is_askable, is_step, is_word_of, keeps_up, meets, satisfies, went_down, one_more_request,
+  are_distinct, are_in, are_in_the_way, are_offers, firm_among, is_request, count_remaining,
+  drops_only_clashes, honors, is_answer, is_askable, is_step, is_word_of, keeps_up, meets,
+  satisfies, went_down, one_more_request,
 }
 import ./wording { change_for }
 
@@ -22,6 +23,14 @@ pub type Session {
   claim @position < @catalog.items.size
   claim every request in @requests { is_request(@catalog, request) }
   claim honors(@catalog, @requests, @position)
+  claim are_distinct(@requests)
+
+  // A buyer never loses a firm request, unless they withdraw it.
+  claim every pub method except [withdraw] {
+    every request in old @requests {
+      if request.is_firm { @requests.has(request) }
+    }
+  }
 
 pub data Step {
   item: Item,
@@ -61,9 +70,11 @@ pub fn Session.say(edit self, word: Str, firm: Bool = false) -> Step fails Reque
   claim if fails { identical(self, before) }
   claim every attribute in before.catalog.attributes {
     if succeeds and attribute.kind is :number(scale) {
-      if word == scale.lower_word { is_step(before, [:lower(attribute.name)], result, self) }
+      if word == scale.lower_word {
+        is_step(before, [:lower(attribute.name)], firm, result, self)
+      }
         and if word == scale.higher_word {
-          is_step(before, [:higher(attribute.name)], result, self)
+          is_step(before, [:higher(attribute.name)], firm, result, self)
         }
     }
   }
@@ -88,7 +99,11 @@ pub fn Session.say(edit self, word: Str, firm: Bool = false) -> Step fails Reque
 pub fn Session.ask(edit self, changes: [Change], firm: Bool = false) -> Step fails RequestError {
   claim terminates
   claim succeeds == is_askable(old @catalog, changes)
-  claim if succeeds { is_step(old self, changes, result, self) } else { identical(self, old self) }
+  claim if succeeds {
+    is_step(old self, changes, firm, result, self)
+  } else {
+    identical(self, old self)
+  }
 
   latest = Request.new(@catalog, @requests, changes, @position, firm)
   is_met = latest.is_met_by(@catalog, @position)
@@ -107,17 +122,24 @@ pub fn Session.ask(edit self, changes: [Change], firm: Bool = false) -> Step fai
   (dropped, honoring) = honor_newest(@catalog, allowed, @requests)
 
   // The current item honors every earlier request, and may satisfy this one too, as with :same.
-  if is_met and not dropped.is_empty() {
+  if is_met and not (in_the_way.is_empty() and dropped.is_empty()) {
+    prove is_answer(@catalog, [], changes, @position, candidates[0])
+    prove every to in candidates { not honors(@catalog, @requests, to) }
+    prove every to in 0..@catalog.items.size {
+      not is_answer(@catalog, @requests, changes, @position, to)
+    }
+
     @requests.push(latest)
     return @stay(latest.explain_already_fits(@catalog))
   }
 
   if not in_the_way.is_empty() {
+    proof blame_is_fair(self, changes, candidates, in_the_way, allowed, allowed[0])
     return @stay(latest.explain_in_the_way(@catalog, in_the_way))
   }
 
   next = nearest(@catalog, honoring, @position)
-  proof sifting_is_fair(self, changes, candidates, dropped, honoring, next)
+  proof sifting_is_fair(self, changes, allowed, dropped, honoring, next)
   keep_met(@catalog, edit @requests, next)
   @requests.push(latest)
   @position = next
@@ -125,14 +147,28 @@ pub fn Session.ask(edit self, changes: [Change], firm: Bool = false) -> Step fai
 }
 
 fn Session.stay(self, take explanation: Explanation) -> Step {
+  claim identical(result.item, @item()) and result.dropped.is_empty()
+  claim result.explanation == old explanation
+  claim are_offers(@catalog, result.offers, @max_offers, @requests, @position)
+
   Step { item: @item(), explanation, offers: @offers() }
 }
 
 // Withdraws one request that stands, such as one that an explanation gave as in the way, and
 // returns the offers as they now are. The item stays.
 pub fn Session.withdraw(edit self, request: Request) -> List<Offer> fails RequestError {
-  at = @requests.find(request) else fail :not_standing(request.text)
-  _ = @requests.remove(at)
+  claim terminates
+  claim succeeds == (old @requests).has(request)
+  claim identical(@catalog, old @catalog)
+    and @position == old @position
+    and @max_offers == old @max_offers
+  claim @requests == (old @requests).filter(other => other != request)
+  claim if succeeds {
+    are_offers(@catalog, result, @max_offers, @requests, @position)
+  }
+
+  if not @requests.has(request) { fail :not_standing(request.text) }
+  @requests = @requests.filter(other => other != request)
   @offers()
 }
 
@@ -182,6 +218,12 @@ fn honor_newest(
   proved require every request in requests { is_request(catalog, request) }
   claim not result.1.is_empty() and are_in(catalog, result.1)
   claim result.0.is_empty() or every to in candidates { not honors(catalog, requests, to) }
+  claim if result.0.is_empty() {
+    every to: Size {
+      result.1.has(to) == (candidates.has(to) and honors(catalog, requests, to))
+    }
+  }
+
   claim every to in result.1 {
     is_sifted(catalog, candidates, requests, result.0, result.1, to)
   }
@@ -226,7 +268,8 @@ spec fn is_sifted(
 }
 
 // What holds of the candidates holds of the whole catalog. They're all of the items that make the
-// changes, apart from the current one, which doesn't make them if anything is dropped.
+// changes and satisfy the firm requests, apart from the current one, which doesn't make the changes
+// if anything is dropped.
 proof fn sifting_is_fair(
   session: Session,
   changes: [Change],
@@ -240,17 +283,47 @@ proof fn sifting_is_fair(
   spec kept = session.requests.filter(request => meets(catalog, request, to))
 
   require every other: Size {
-    candidates.has(other) == is_answer(catalog, [], changes, from, other)
+    candidates.has(other) == is_answer(catalog, firm_among(session.requests), changes, from, other)
   }
 
   require is_sifted(catalog, candidates, session.requests, dropped, honoring, to)
+  require honoring.has(to)
   require dropped.is_empty() or not satisfies(catalog, changes, from, from)
 
-  claim drops_only_clashes(catalog, session.requests, changes, from, to)
-  claim honors(catalog, kept, to)
+  claim drops_only_clashes(
+    catalog,
+    firm_among(session.requests),
+    session.requests,
+    changes,
+    from,
+    to,
+  )
+  claim honors(catalog, kept, to) and honors(catalog, firm_among(session.requests), to)
   claim every other in 0..catalog.items.size {
     honoring.has(other) == is_answer(catalog, kept, changes, from, other)
   }
+}
+
+// If sifting the firm requests would drop some, then those are the ones in the way.
+proof fn blame_is_fair(
+  session: Session,
+  changes: [Change],
+  candidates: [Size],
+  named: [Request],
+  allowed: [Size],
+  to: Size,
+) {
+  spec catalog = session.catalog
+  spec from = session.position
+
+  require every other: Size {
+    candidates.has(other) == is_answer(catalog, [], changes, from, other)
+  }
+
+  require is_sifted(catalog, candidates, firm_among(session.requests), named, allowed, to)
+  require allowed.has(to) and not named.is_empty() and not satisfies(catalog, changes, from, from)
+
+  claim are_in_the_way(session, changes, named)
 }
 
 // Keeps just the requests that the item at `to` satisfies.
@@ -259,6 +332,7 @@ fn keep_met(catalog: Catalog, edit requests: List<Request>, to: Size) {
   proved require every request in requests { is_request(catalog, request) }
   claim terminates
   claim requests == (old requests).filter(request => meets(catalog, request, to))
+  claim if are_distinct(old requests) { are_distinct(requests) }
 
   requests.retain(request => request.is_met_by(catalog, to))
 }

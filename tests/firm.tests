@@ -1,0 +1,196 @@
+// Firm requests, and withdrawing a request, as a caller sees them.
+import critique { Change, Request, Session, Step }
+import ../laptops
+
+fn at(id: Str) -> Session { Session.new(laptops.catalog(), id) }
+fn texts(requests: [Request]) -> List<Text> { requests.map(request => "{request}") }
+
+fn remaining_ids(session: Session) -> List<Text> {
+  session.remaining().map(position => session.catalog.items[position].id)
+}
+
+fn expect_move(step: Step, id: Str, dropped: [Text] = []) {
+  expect step.item.id == id and step.explanation is none and texts(step.dropped) == dropped
+}
+
+fn expect_stay(step: Step, id: Str, why: Str) {
+  expect step.item.id == id and step.explanation?.text == why and step.dropped.is_empty()
+}
+
+fn in_the_way(step: Step) -> List<Request> {
+  some(:firm_in_the_way(requests)) = step.explanation?.reason else panic("nothing is in the way")
+  requests
+}
+
+test "a budget counts toward the offers, gets in the way, and is withdrawn" {
+  var session = at("Pro")
+  step = session.ask([:at_most("price", 900)], firm: true)
+  expect_move(step, "Work")
+  expect remaining_ids(session) == ["Go"]
+  expect step.offers.map(offer => "{offer}") == ["cheaper and lighter but slower (1 item)"]
+
+  stay = session.say("faster")
+  why = `no other item fits "faster" without giving up "price at most 900 (from Pro)"`
+  expect_stay(stay, "Work", why)
+  expect texts(session.requests) == ["price at most 900 (from Pro)"]
+  expect in_the_way(stay) == session.requests
+
+  offers = session.withdraw(in_the_way(stay)[0])
+  expect session.item().id == "Work" and session.remaining().size == 6
+  expect offers.map(offer => offer.count) == [3, 3, 2]
+  expect_move(session.say("faster"), "Plus")
+}
+
+test "a firm request that the item satisfies stands, though no other item does" {
+  var session = at("Go")
+  step = session.ask([:at_most("price", 700)], firm: true)
+  expect_stay(step, "Go", `Go already fits "price at most 700"`)
+  expect step.explanation?.reason == :firm_and_met
+  expect texts(session.requests) == ["price at most 700 (from Go)"]
+  expect session.remaining().is_empty() and step.offers.is_empty()
+}
+
+test "a firm request that no item satisfies doesn't stand" {
+  var session = at("Go")
+  step = session.ask([:at_most("price", 699.5)], firm: true)
+  expect_stay(step, "Go", `no other item fits "price at most 699.5"`)
+  expect session.requests.is_empty()
+
+  text = "price at most 699.5 (from Go)"
+  unmet = Request {
+    changes: [:at_most("price", 699.5)],
+    from: session.position,
+    text,
+    is_firm: true,
+  }
+
+  expect session.withdraw(unmet) fails :not_standing("price at most 699.5 (from Go)")
+  expect_move(session.say("faster"), "Work")
+}
+
+test "an older request costs a newer one only by being firm" {
+  firm = each(true, false)
+  var session = at("Pro")
+  expect_move(session.ask([:other_than("brand", "Acme")], firm), "Work")
+  expect_move(session.say("lighter"), "Go")
+  step = session.ask([:at_least("speed", 60)])
+  if firm {
+    expect_move(step, "Work", ["lighter (from Work)"])
+  } else {
+    expect_move(step, "Plus", ["brand not Acme (from Pro)"])
+  }
+}
+
+test "only the firm requests that are in the way are named, oldest first" {
+  var session = at("Work")
+  limits: List<(Change, Text)> = [
+    (:at_most("price", 1000), "price at most 1000"),
+    (:at_least("speed", 40), "speed at least 40"),
+    (:to("brand", "Bolt"), "brand Bolt"),
+  ]
+
+  for (limit, words) in limits {
+    expect_stay(session.ask([limit], firm: true), "Work", "Work already fits \"{words}\"")
+  }
+
+  before = session.requests
+  step = session.ask([:at_most("weight", 1.5)], firm: true)
+  names = `"price at most 1000 (from Work)" and "brand Bolt (from Work)"`
+  expect_stay(step, "Work", `no other item fits "weight at most 1.5" without giving up ` + names)
+  expect before.size == 3 and session.requests == before
+  expect in_the_way(step) == [before[0], before[2]]
+
+  for request in in_the_way(step) { _ = session.withdraw(request) }
+  expect_move(session.ask([:at_most("weight", 1.5)], firm: true), "Air")
+  expect remaining_ids(session) == ["Feather"]
+}
+
+test "three requests in the way are listed with a comma" {
+  var session = at("Work")
+  _ = session.ask([:at_most("price", 1000)], firm: true)
+  _ = session.ask([:at_least("weight", 2)], firm: true)
+  _ = session.ask([:same("brand")], firm: true)
+  why = `no other item fits "faster" without giving up "price at most 1000 (from Work)", `
+    + `"weight at least 2 (from Work)" and "same brand (from Work)"`
+  expect_stay(session.say("faster"), "Work", why)
+}
+
+test "a word can be firm, and counts among the earlier requests" {
+  var session = at("Pro")
+  expect_move(session.say("cheaper", firm: true), "Plus")
+  why = `no other item fits "faster" without giving up "cheaper (from Pro)"`
+  expect_stay(session.say("faster"), "Plus", why)
+  expect_move(session.say("lighter"), "Air")
+  step = session.ask([:to("brand", "Acme")])
+  expect_stay(step, "Air", `only Air fits "brand Acme" along with the earlier requests`)
+  expect session.requests.map(request => request.is_firm) == [true, false, false]
+}
+
+test "a request that the item satisfies stands, though all others that do break a firm one" {
+  var session = at("Go")
+  _ = session.ask([:at_most("price", 700)], firm: true)
+  expect session.ask([:same("brand")]).explanation?.reason == :already_fits
+  expect session.requests.size == 2
+}
+
+test "an offer is only firm if it's taken that way" {
+  var session = at("Pro"), firm = at("Pro")
+  changes = session.offers()[0].changes
+  expect_move(firm.ask(changes, firm: true), session.ask(changes).item.id)
+  expect firm.requests[0].is_firm and not session.requests[0].is_firm
+}
+
+test "withdrawing keeps the others in order, and brings back nothing that was dropped" {
+  var session = at("Plus")
+  budget = session.ask([:at_most("price", 1300)], firm: true)
+  expect_stay(budget, "Plus", `Plus already fits "price at most 1300"`)
+  expect_move(session.say("cheaper"), "Work")
+  expect_move(session.say("lighter"), "Go")
+  expect_move(session.say("faster"), "Plus", ["cheaper (from Plus)"])
+  expect session.remaining().is_empty()
+
+  expect session.requests[1].text == "lighter (from Work)"
+  _ = session.withdraw(session.requests[1])
+  expect session.item().id == "Plus" and remaining_ids(session) == ["Work"]
+  expect texts(session.requests) == ["price at most 1300 (from Plus)", "faster (from Go)"]
+}
+
+test "a request that was dropped or withdrawn can't be withdrawn, and nothing changes" {
+  var session = at("Pro")
+  expect_move(session.say("cheaper"), "Plus")
+  expect_move(session.say("lighter"), "Air")
+  dropped = session.say("pricier").dropped[0]
+  withdrawn = session.requests[0]
+  _ = session.withdraw(withdrawn)
+
+  expect session.withdraw(dropped) fails :not_standing("cheaper (from Pro)")
+  expect session.withdraw(withdrawn) fails :not_standing("lighter (from Plus)")
+  expect session.item().id == "Feather" and texts(session.requests) == ["pricier (from Air)"]
+}
+
+// Makes the same request twice, with another between them.
+fn with_budget_twice() -> Session {
+  var session = at("Work")
+  _ = session.ask([:at_most("price", 1000)], firm: true)
+  _ = session.ask([:at_least("speed", 40)], firm: true)
+  _ = session.ask([:at_most("price", 1000)], firm: true)
+  session
+}
+
+test "of a request that stands twice, just the one that's named is withdrawn" {
+  var session = with_budget_twice(), left = texts(session.requests)
+  which = each(0, 2)
+  request = session.requests[which]
+  _ = session.withdraw(request)
+  _ = left.remove(which)
+  expect texts(session.requests) == left
+  expect session.withdraw(request) fails :not_standing(_)
+}
+
+test "a request that stands twice is in the way twice" {
+  var session = with_budget_twice()
+  budgets = in_the_way(session.say("faster"))
+  expect budgets.size == 2
+  for budget in budgets { _ = session.withdraw(budget) }
+  expect_move(session.say("faster"), "Plus")
+}
