@@ -1,5 +1,7 @@
-// This file is only here for its proof, and the package's users can't import it.
-import ./rules { is_answer }
+// This file is only here for its proofs, and the package's users can't import it.
+import ./change { Change }
+import ./request { Request }
+import ./rules { are_distinct, are_in_the_way, firm_among, is_answer, is_askable, meets, satisfies }
 import ./session { Session, Step }
 
 // An offer is always accepted, gives what it said, and never costs a request, even as a firm one.
@@ -27,4 +29,76 @@ pub fn take_offer(edit session: Session, pick: Size, firm: Bool) -> Step? {
   }
 
   session.ask(offer.changes, firm)
+}
+
+// A buyer who's told that firm requests are in the way can withdraw just those, and then the same
+// request moves them. This returns none if nothing was in the way.
+pub fn clear_the_way(edit session: Session, changes: [Change], firm: Bool) -> Step? {
+  spec before = old session
+  claim succeeds == is_askable(before.catalog, changes)
+  claim if succeeds and result is some(step) {
+    step.explanation is none and session.position != before.position
+  }
+
+  why = try session.ask(changes, firm).explanation
+  :firm_in_the_way(named) = why.reason else return none
+  spec blocked = session
+  proof can_be_withdrawn(blocked, changes, named)
+  withdraw_all(edit session, named)
+  proof way_is_clear(blocked, session, changes, named)
+  ask_unblocked(edit session, changes, firm)
+}
+
+// Whether the current item doesn't satisfy a request, and another does along with the firm ones.
+spec fn is_clear(session: Session, changes: [Change]) -> Bool {
+  not satisfies(session.catalog, changes, session.position, session.position)
+    and any to in 0..session.catalog.items.size {
+      is_answer(session.catalog, firm_among(session.requests), changes, session.position, to)
+    }
+}
+
+fn ask_unblocked(edit session: Session, changes: [Change], firm: Bool) -> Step {
+  proved require is_askable(session.catalog, changes) and is_clear(session, changes)
+  claim succeeds and result.explanation is none and session.position != (old session).position
+
+  session.ask(changes, firm)
+}
+
+fn withdraw_all(edit session: Session, named: [Request]) {
+  spec before = old session
+  proved require are_distinct(named) and every request in named { session.requests.has(request) }
+  claim succeeds
+  claim identical(session.catalog, before.catalog) and session.position == before.position
+  claim every request in session.requests {
+    before.requests.has(request) and not named.has(request)
+  }
+
+  for at, request in named {
+    invariant every other: Request {
+      session.requests.has(other) == (before.requests.has(other) and not named[..at].has(other))
+    }
+
+    _ = session.withdraw(request)
+  }
+}
+
+proof fn can_be_withdrawn(session: Session, changes: [Change], named: [Request]) {
+  require are_in_the_way(session, changes, named)
+  claim are_distinct(named) and every request in named { session.requests.has(request) }
+
+  spec firm = firm_among(session.requests)
+  prove are_distinct(firm)
+  prove every to: Int {
+    are_distinct(firm.filter(request => not meets(session.catalog, request, to)))
+  }
+}
+
+proof fn way_is_clear(before: Session, after: Session, changes: [Change], named: [Request]) {
+  require are_in_the_way(before, changes, named)
+  require identical(after.catalog, before.catalog) and after.position == before.position
+  require every request in after.requests {
+    before.requests.has(request) and not named.has(request)
+  }
+
+  claim is_clear(after, changes)
 }
