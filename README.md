@@ -1,10 +1,17 @@
 # critique
-"Like this, but cheaper." This package steers a buyer through a catalog. Each request moves to the most similar item that satisfies it, and honors the earlier requests where it can. Each step also offers the trade-offs that the remaining items really make, such as "cheaper and smaller but slower (12 items)".
+"Like this, but cheaper." This package steers a buyer through a catalog. Each request moves to the most similar item that satisfies it, and honors the earlier requests where it can. Each step also offers the trade-offs that the remaining items really make, such as "cheaper and smaller but slower (12 items)". A buyer can set a limit such as a budget, make it firm so that it's never dropped, and withdraw it later.
 
 Add it to a program with `stet add DIR shop/critique`, where DIR is this folder.
 
 ```stet
-import shop/critique { Attribute, Catalog, Item, Session }
+import shop/critique { Attribute, Catalog, Item, Session, Step }
+
+fn show(wish: Str, step: Step) {
+  Console.print("{wish}: {step.item.id}")
+  if step.explanation is some(why) { Console.print("  stayed: {why}") }
+  for request in step.dropped { Console.print("  dropped: {request}") }
+  for offer in step.offers { Console.print("  offer: {offer}") }
+}
 
 fn main() {
   attributes: List<Attribute> = [
@@ -22,12 +29,15 @@ fn main() {
   ])
 
   var session = Session.new(catalog, "Pro")
-  for word in ["cheaper", "lighter", "lighter", "lighter"] {
-    step = session.say(word)
-    Console.print("{word}: {step.item.id}")
-    if step.explanation is some(why) { Console.print("  stayed: {why}") }
-    for request in step.dropped { Console.print("  dropped: {request}") }
-    for offer in step.offers { Console.print("  offer: {offer}") }
+  for word in ["cheaper", "lighter", "lighter", "lighter"] { show(word, session.say(word)) }
+
+  // The buyer sets a budget, finds that it's in the way, and withdraws it.
+  show("budget", session.ask([:at_most("price", 1000)], firm: true))
+  step = session.say("lighter")
+  show("lighter", step)
+  if step.explanation?.reason is some(:firm_in_the_way(requests)) {
+    for request in requests { _ = session.withdraw(request) }
+    show("lighter, with no budget", session.say("lighter"))
   }
 }
 ```
@@ -41,6 +51,16 @@ lighter: Pro
 lighter: Feather
 lighter: Feather
   stayed: no other item fits "lighter"
+budget: Work
+  dropped: lighter (from Plus)
+  dropped: lighter (from Pro)
+  offer: cheaper but heavier (1 item)
+lighter: Work
+  stayed: no other item fits "lighter" without giving up "price at most 1000 (from Feather)"
+  offer: cheaper but heavier (1 item)
+lighter, with no budget: Plus
+  offer: lighter but pricier (2 items)
+  offer: lighter but pricier, with brand Crest (1 item)
 ```
 demo/main.stet shops for a laptop in a CSV file. Build it with `stet build demo/main.stet -o tmp/demo`, and try `tmp/demo cheaper 1 lighter`, where a number takes that offer.
 
@@ -53,50 +73,64 @@ demo/main.stet shops for a laptop in a CSV file. Build it with `stet build demo/
 | `Session.new(catalog, id, max_offers = 3)` | Starts at an item. Sessions share the catalog's items, and a copy of a session is an undo point. |
 | `session.say("cheaper")` | Asks for one change by its word, and returns a `Step`. |
 | `session.ask([:lower("price"), :same("brand")])` | Asks for several at once, as one request. The others are `:higher`, `:different` and `:to("brand", "Acme")`. |
+| `session.ask([:at_most("price", 1000)])` | Sets a limit, alone or with other changes. The other limits are `:at_least` and `:other_than("brand", "Acme")`. |
 | `session.ask(offer.changes)` | Takes an offer. |
+| `session.ask(changes, firm: true)`, `.say(word, firm: true)` | Makes a firm request, which is never dropped. It stands with the others, with `is_firm` set. |
+| `session.withdraw(request)` | Withdraws one request, taken from `session.requests` or an explanation, and returns the offers as they now are. The item stays. |
 | `session.item()`, `.offers()`, `.requests`, `.remaining()` | Return the current item, its offers, the requests that stand, and the positions in `catalog.items` of the other items that satisfy them. |
 
 A `Step` has the `item`, its `offers`, the `dropped` requests, and an `explanation` if the item stayed. The last three print as English, and have fields for wording them yourself. Only a caller's mistake, such as an unknown attribute, fails. A negative `weight` or `min_change` doesn't fit its type and panics in the caller, so check one that comes from outside with `Weight.of` or `Margin.of`.
 
 ## How it decides
 - **A request is measured from the item where it was made.** "Cheaper" at a $900 item goes on meaning "under $900" until it's dropped.
-- **Only the requests that are in the way are dropped.** When a move can't keep them all, the earlier requests are taken from newest to oldest. Each is kept if another item satisfies it along with the latest and those kept so far. So one newer request outranks any number of older ones.
+- **A limit is exact and inclusive,** whatever the attribute's `min_change` or the current item's value. An unknown value never satisfies one.
+- **The item stays rather than break a firm request.** The reason is then `:firm_in_the_way(requests)`, and withdrawing those lets the same request move it. A firm request that the current item satisfies stands with no move, and the reason is `:firm_and_met`.
+- **Only the requests that are in the way are dropped.** When a move can't keep them all, the firm requests are kept, and the ordinary ones are taken from newest to oldest. Each is kept if another item satisfies it along with the latest and those kept so far. So one newer request outranks any number of older ordinary ones.
 - **Similarity** is a weighted mean of each attribute's gap. For numbers that's their difference as a share of the catalog's range, so one far outlier makes an attribute count for less. For labels it's 0 or 1, and for an unknown value it's 1. Means are compared to twelve places, and a tie goes to the earlier item.
 - **An offer** is two or three changes, counted among the remaining items. Those with both a gain and a loss come first. Each is the bundle that covers the most of the items' changes that earlier offers didn't. For a choice, only the commonest other label is considered, so a bundle with a rarer label is never offered.
 
 A step looks at every item, and again for each request that stands, so a step after 400 requests that were all kept took 60 times as long as the first. With 20 attributes, bench/main.stet averaged 2 ms a step for 10,000 items, 35 ms for 100,000, and 1.2 s in 660 MB for a million. At worst, the search for offers grows with the cube of the number of attributes.
 
 ## What's proved
-These hold for every catalog and every series of requests. The claims' terms are defined in rules.stet, similarity.stet and phrases.stet, apart from the code.
+These hold for every catalog and every series of requests, firm or ordinary, and withdrawals. The claims' terms are defined in rules.stet, similarity.stet and phrases.stet, apart from the code.
 
 **Starting**
 - `Catalog.new` keeps the attributes and items as given, in order. It fails exactly when an id, a name or a word is repeated, or an item's values don't fit.
 - `Session.new` starts at the item with that id, with no requests. It fails exactly when there's no such item.
 
 **Moving**
-- `ask` moves to another item that satisfies the request, or else stays and gives an explanation. It stays in just two cases. If no other item satisfies the request, nothing changes. Otherwise, if only the current item satisfies it along with all the earlier requests, the request is added to those.
+- `ask` moves to another item that satisfies the request, or else stays and gives an explanation. It stays in just four cases, and the first that applies is the answer.
+  1. The request is firm and the current item satisfies it. It's added to the earlier requests.
+  2. No other item satisfies it. Nothing changes.
+  3. Only the current item satisfies it along with all the earlier requests. It's added to those.
+  4. Every item that satisfies it breaks a firm request. Nothing changes.
 - `ask` fails exactly when a request is empty, names an unknown attribute or doesn't suit the attribute's kind, and then it changes nothing.
 - `say` keeps every promise of `ask`, for the change that its word stands for. So "cheaper" never moves to an item that costs as much, or has no price. It fails exactly when no attribute has that word, and then changes nothing.
 - No request is dropped while any item, including the current one, satisfies them all.
-- A request is dropped only if no item satisfies it along with the latest and the newer ones that were kept. So the new item never satisfies it, and it's never lost for the sake of an older one.
+- A request is dropped only if no item satisfies it along with the firm ones, the latest and the newer ones that were kept. So the new item never satisfies it, and it's never lost for the sake of an older one that isn't firm.
 - After a move, the earlier requests that the new item satisfies stand in their old order, followed by the latest. Each of the others is reported once, oldest first.
 - No item that satisfies the same requests is nearer by `catalog.distance`, or as near and earlier in the catalog.
 - That distance is the weighted mean of the gaps, in trillionths. It's off by at most a half, for rounding, and a further 1/32,768 for each attribute. So items whose means are equal, or differ by less than that, may come in either order. But an item that's at least as close in every attribute is never farther.
 
+**Firm requests and withdrawing**
+- The current item satisfies every request that stands, and no call but `withdraw` removes a firm one.
+- The firm requests that are given as in the way are those that a move would drop if only the firm ones stood, and were ordinary, oldest first. Each can be withdrawn, and then the same request moves the item.
+- `withdraw` removes just the request that it's given, even if the same one was made twice. The item stays, the others keep their order, and its offers keep the promises below. It fails exactly when the request doesn't stand, and then changes nothing.
+
 **Offers**
-- There are at most `max_offers`. Each is two or three changes that aren't all losses, and its count is exactly how many remaining items make them, which is never zero.
-- `ask` accepts any current offer, moves to an item that makes its changes, and drops nothing.
+- There are at most `max_offers`. Each is two or three changes that aren't all losses, with no limit among them, and its count is exactly how many remaining items make them, which is never zero.
+- `ask` accepts any current offer, as a firm request or an ordinary one, moves to an item that makes its changes, and drops nothing.
 - Unless `max_offers` is 0, there's an offer whenever a remaining item is lower or higher in two numbers and isn't worse in both. If one is better in one number and worse in another, the first offer has both a gain and a loss.
 
 **Words**
 - The `text` of an offer or a request, standing or dropped, is the words for just its changes, with the losses after any "but". A request's also names the item where it was made.
-- When no other item satisfies a request, the explanation names the first change that none makes, and blames an unknown value exactly when the current item has none to compare with. It says that the changes only fail together exactly when each is possible alone. The reason is `:already_fits` exactly in the other case where the item stays. An explanation's `text` says the same as its reason.
+- When no other item satisfies a request, the explanation names the first change that none makes, and blames an unknown value exactly when the current item has none to compare with, which a limit never needs. It says that the changes only fail together exactly when each is possible alone. The reason is `:firm_and_met`, `:already_fits` or `:firm_in_the_way` exactly in cases 1, 3 and 4 above. An explanation's `text` says the same as its reason.
 
 **Crashes**
-- No call panics, unless it runs out of memory or `catalog.distance` is given a position that isn't in the catalog. `Catalog.new`, `ask`, `say` and `offers` always finish.
+- No call panics, unless it runs out of memory or `catalog.distance` is given a position that isn't in the catalog. `Catalog.new`, `ask`, `say`, `withdraw` and `offers` always finish.
 
 ## What's only tested
-- Against a slow model, on random walks through catalogs of up to six attributes of either kind: which bundles are offered and in what order, beyond the above; which label an offer names, and that one is offered at all; that no two offers have the same items; and how an offer, a request or an explanation prints, including an offer's "(12 items)".
+- Against a slow model, on random walks through catalogs of up to six attributes of either kind: which bundles are offered and in what order, beyond the above; which label an offer names, and that one is offered at all; that no two offers have the same items; and how an offer, a request or an explanation prints, including an offer's "(12 items)" and the digits of a limit's amount.
 - By examples: which error a refused call gives, and its message; and that two items which are both exactly half way between two trillionths get the same distance.
 
 Speed and memory were only measured, and the demo and the benchmark have no proofs.
