@@ -1,7 +1,9 @@
 # Notes
 
 ## Open questions about the spec
-None.
+**Should avoiding a repeat ever cost a buyer an earlier request?** For now it never does. The ticket "Show me one that I haven't seen" sends a buyer back once they've seen "every other item that satisfies the request". But the unseen ones may all break an earlier request that a seen one keeps. Moving to one of those would break rule 4, and may break 3, 5, 9 or 13. The ticket doesn't name those rules, and SPEC.md drops requests "only when nothing satisfies them all". So they win, and rule 17 says when a new item "would do".
+
+For example, with that ticket's laptops, from Pro: brand Acme (Plus), brand Acme again (Air), and then faster. That goes back to Plus. Work is faster than Air and unseen, but it isn't an Acme.
 
 ## Rules that must always hold
 1. The item that I'm moved to satisfies what I just asked for.
@@ -10,7 +12,7 @@ None.
 4. If I'm told that a request was dropped, no item satisfies it along with my firm ones, my latest and the newer ones that I kept. So my new item never satisfies it.
 5. I never lose a request for the sake of an older one, unless that one is firm.
 6. Every earlier request that I haven't withdrawn either still stands, and my item satisfies it, or is reported to me once as dropped.
-7. No item that satisfies the same requests is more like the one I was looking at.
+7. No item that satisfies the same requests is more like the one I was looking at, unless I avoid repeats, and I'd seen that item but not my new one.
 8. An offer's count is exactly how many of the remaining items make that trade-off, and is never zero.
 9. When I take an offer, firmly or not, I get what it said, and lose none of my requests.
 10. If a remaining item is better in one number and worse in another, my first offer has both a gain and a loss, unless I asked for no offers.
@@ -20,6 +22,8 @@ None.
 14. If I'm told that firm requests are in the way, then withdrawing just those lets the same request move me.
 15. An item that's past my limit by any amount, or whose value is unknown, never satisfies that limit.
 16. Withdrawing a request removes just that one. My item stays, and the others keep their order.
+17. When I avoid repeats, I'm not sent back to an item that I've seen if a new one would do. One would do if it satisfies my latest request and the earlier ones that I keep.
+18. A step is marked as a repeat exactly when it moved me to an item that I'd seen.
 
 ## Other rules
 - A request that no other item satisfies isn't remembered, so it never costs a later one. Nor is one that firm requests are in the way of.
@@ -28,7 +32,8 @@ None.
 - A request that's made twice stands twice, and each is withdrawn by itself.
 - A request of several changes is kept or dropped whole. A dropped request never comes back by itself.
 - An ordinary request that the current item satisfies, such as `:to` its own brand, still moves to another item if that costs no earlier request. If it would cost one, the item stays, and the request stands with the others.
-- An item that was seen earlier may come up again.
+- An item is seen once it has been the current item, including the first. Withdrawing a request doesn't make it unseen. A copy of a session has seen what the original had, and then keeps its own record.
+- Avoiding repeats only changes which item a move goes to. It never decides whether the item moves or which requests are dropped, and seen items still count among the remaining items and in the offers.
 - An unknown value is never lower, higher, the same or different. From an item with one, only `:to` and the limits can be met on that attribute.
 - Two numbers that are less than `min_change` apart are the same. A limit ignores `min_change`, and includes its bound.
 - When no other item satisfies a request, the explanation names the first change that none makes, or else says that the changes only fail together.
