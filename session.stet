@@ -19,6 +19,8 @@ pub type Session {
   // The requests that still stand, oldest first.
   pub readonly requests: List<Request>,
   pub readonly max_offers: Size,
+  // The position of every item that has been the current one.
+  internal readonly seen: Set<Size>,
 }
   claim @position < @catalog.items.size
   claim every request in @requests { is_request(@catalog, request) }
@@ -39,6 +41,8 @@ pub data Step {
   // The earlier requests that this step gave up, oldest first.
   dropped: List<Request> = [],
   offers: List<Offer>,
+  // Whether this step moved to an item that the buyer had already seen.
+  is_repeat: Bool = false,
 }
 
 pub fn Session.new(take catalog: Catalog, id: Str, max_offers: Size = 3) -> Session
@@ -52,7 +56,7 @@ pub fn Session.new(take catalog: Catalog, id: Str, max_offers: Size = 3) -> Sess
   }
 
   position = catalog.position(id) else fail :unknown_item(id)
-  Session { catalog, position, requests: [], max_offers }
+  Session { catalog, position, requests: [], max_offers, seen: Set.of([position]) }
 }
 
 pub fn Session.item(self) -> read Item {
@@ -143,7 +147,8 @@ pub fn Session.ask(edit self, changes: [Change], firm: Bool = false) -> Step fai
   keep_met(@catalog, edit @requests, next)
   @requests.push(latest)
   @position = next
-  Step { item: @item(), dropped, offers: @offers() }
+  is_repeat = not @seen.add(next)
+  Step { item: @item(), dropped, offers: @offers(), is_repeat }
 }
 
 fn Session.stay(self, take explanation: Explanation) -> Step {

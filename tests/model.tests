@@ -10,7 +10,15 @@ type Column { is_choice: Bool, weight: Int, margin: Int, better: Int }
 // A cell is a number, or for a choice a label's name. None means unknown.
 type World { columns: List<Column>, rows: List<List<Int?>> }
 type Asked { changes: List<Change>, from: Int, is_firm: Bool = false }
-type Model { world: World, max_offers: Size, current: Int, asked: List<Asked> = [] }
+
+type Model {
+  world: World,
+  max_offers: Size,
+  current: Int,
+  asked: List<Asked> = [],
+  // Each item that the buyer has moved away from, in order.
+  trail: List<Int> = [],
+}
 
 // There are few values, so that ties and conflicts are common.
 fn random_world(edit rng: random.Rng, size: Size, width: Size) -> World {
@@ -144,6 +152,7 @@ fn Model.ask(edit self, changes: [Change], is_firm: Bool) -> Answer {
 
   dropped = @clashes(@asked.filter(request => not request.is_firm), firm + [latest])
   @asked = @asked.filter(request => not dropped.has(request)) + [latest]
+  @trail.push(@current)
   @current = @others_satisfying(@asked).sorted_by(i => (@world.distance(@current, i), i))[0]
   :moved(dropped)
 }
@@ -262,6 +271,7 @@ fn World.check_request(self, request: Request) {
 }
 
 fn Model.check_answer(self, step: Step, changes: [Change], answer: Answer) {
+  expect step.is_repeat == (answer is :moved(_) and @trail.has(@current))
   why = step.explanation else {
     expect answer == :moved(as_asked(step.dropped))
     return
