@@ -19,6 +19,7 @@ pub type Session {
   // The requests that still stand, oldest first.
   pub readonly requests: List<Request>,
   pub readonly max_offers: Size,
+  pub readonly avoid_repeats: Bool,
   // The position of every item that has been the current one.
   internal readonly seen: Set<Size>,
 }
@@ -45,8 +46,13 @@ pub data Step {
   is_repeat: Bool = false,
 }
 
-pub fn Session.new(take catalog: Catalog, id: Str, max_offers: Size = 3) -> Session
-    fails RequestError {
+// With `avoid_repeats`, a move prefers an item that the buyer hasn't seen to any that they have.
+pub fn Session.new(
+  take catalog: Catalog,
+  id: Str,
+  max_offers: Size = 3,
+  avoid_repeats: Bool = false,
+) -> Session fails RequestError {
   claim succeeds == any item in (old catalog).items { item.id == id }
   claim if succeeds {
     identical(result.catalog, old catalog)
@@ -56,7 +62,7 @@ pub fn Session.new(take catalog: Catalog, id: Str, max_offers: Size = 3) -> Sess
   }
 
   position = catalog.position(id) else fail :unknown_item(id)
-  Session { catalog, position, requests: [], max_offers, seen: Set.of([position]) }
+  Session { catalog, position, requests: [], max_offers, avoid_repeats, seen: Set.of([position]) }
 }
 
 pub fn Session.item(self) -> read Item {
@@ -100,6 +106,8 @@ pub fn Session.say(edit self, word: Str, firm: Bool = false) -> Step fails Reque
 //
 // A firm request is never dropped, so the item stays when one is in the way. Making one that the
 // current item satisfies doesn't move it either.
+//
+// A session that avoids repeats passes over the seen items, unless that would cost a request.
 pub fn Session.ask(edit self, changes: [Change], firm: Bool = false) -> Step fails RequestError {
   claim terminates
   claim succeeds == is_askable(old @catalog, changes)
@@ -142,13 +150,27 @@ pub fn Session.ask(edit self, changes: [Change], firm: Bool = false) -> Step fai
     return @stay(latest.explain_in_the_way(@catalog, in_the_way))
   }
 
-  next = nearest(@catalog, honoring, @position)
+  next = @choose(honoring)
   proof sifting_is_fair(self, changes, allowed, dropped, honoring, next)
   keep_met(@catalog, edit @requests, next)
   @requests.push(latest)
   @position = next
   is_repeat = not @seen.add(next)
   Step { item: @item(), dropped, offers: @offers(), is_repeat }
+}
+
+// Picks where to move. The requests to keep are settled before this, so that avoiding a repeat
+// never costs one.
+fn Session.choose(self, candidates: [Size]) -> Size {
+  require not candidates.is_empty()
+  proved require are_in(@catalog, candidates)
+
+  if @avoid_repeats {
+    unseen = candidates.filter(to => not @seen.has(to))
+    if not unseen.is_empty() { return nearest(@catalog, unseen, @position) }
+  }
+
+  nearest(@catalog, candidates, @position)
 }
 
 fn Session.stay(self, take explanation: Explanation) -> Step {

@@ -14,6 +14,7 @@ type Asked { changes: List<Change>, from: Int, is_firm: Bool = false }
 type Model {
   world: World,
   max_offers: Size,
+  avoid_repeats: Bool,
   current: Int,
   asked: List<Asked> = [],
   // Each item that the buyer has moved away from, in order.
@@ -153,7 +154,9 @@ fn Model.ask(edit self, changes: [Change], is_firm: Bool) -> Answer {
   dropped = @clashes(@asked.filter(request => not request.is_firm), firm + [latest])
   @asked = @asked.filter(request => not dropped.has(request)) + [latest]
   @trail.push(@current)
-  @current = @others_satisfying(@asked).sorted_by(i => (@world.distance(@current, i), i))[0]
+  by_similarity = @others_satisfying(@asked).sorted_by(i => (@world.distance(@current, i), i))
+  first_unseen = by_similarity.first_where(i => not @trail.has(i))
+  @current = if @avoid_repeats and first_unseen is some(i) { i } else { by_similarity[0] }
   :moved(dropped)
 }
 
@@ -363,8 +366,9 @@ fn check_way_clears(take session: Session, in_the_way: [Request], changes: [Chan
 fn walk(seed: u64, size: Size, width: Size, max_offers: Size) {
   var rng = random.new(seed)
   world = random_world(edit rng, size, width)
-  var model = Model { world, max_offers, current: rng.below(size) }
-  var session = Session.new(world.catalog(), "{model.current}", max_offers)
+  avoid_repeats = each(false, true)
+  var model = Model { world, max_offers, avoid_repeats, current: rng.below(size) }
+  var session = Session.new(world.catalog(), "{model.current}", max_offers, avoid_repeats)
   var offers = session.offers()
   model.check_offers(offers)
 
