@@ -18,10 +18,13 @@ internal spec fn is_step(
 ) -> Bool {
   identical(after.catalog, before.catalog)
     and after.max_offers == before.max_offers
+    and after.avoid_repeats == before.avoid_repeats
     and identical(step.item, after.catalog.items[after.position])
     and are_offers(after.catalog, step.offers, after.max_offers, after.requests, after.position)
     and if not step.dropped.is_empty() { not can_keep_all(before, changes) }
     and is_accounted_for(before, step.dropped, after)
+    and tracks_seen(before, step, after)
+    and if before.avoid_repeats and step.is_repeat { not has_new_answer(before, after) }
     and if step.explanation is some(why) { explains(before.catalog, changes, before.position, why) }
     and (step.explanation?.reason is some(:firm_and_met))
       == (firm and satisfies(before.catalog, changes, before.position, before.position))
@@ -52,6 +55,23 @@ spec fn can_keep_all(session: Session, changes: [Change]) -> Bool {
 spec fn is_accounted_for(before: Session, dropped: [Request], after: Session) -> Bool {
   every request in dropped { not meets(after.catalog, request, after.position) }
     and every request in before.requests { after.requests.has(request) != dropped.has(request) }
+}
+
+// A step adds just its own item to those that were seen, and is a repeat exactly when it moves to
+// one of them.
+spec fn tracks_seen(before: Session, step: Step, after: Session) -> Bool {
+  step.is_repeat == (after.position != before.position and before.seen.has(after.position))
+    and every position: Size {
+      after.seen.has(position) == (before.seen.has(position) or position == after.position)
+    }
+}
+
+// Whether an item that the buyer hadn't seen satisfies every request that stands after a step. A
+// buyer who avoids repeats is never sent back while one does.
+spec fn has_new_answer(before: Session, after: Session) -> Bool {
+  any position in 0..before.catalog.items.size {
+    not before.seen.has(position) and honors(before.catalog, after.requests, position)
+  }
 }
 
 // When no other item satisfies the request, the item stays and nothing changes.
@@ -216,15 +236,26 @@ spec fn is_move(
   // The requests that the new item satisfies stand and the rest are reported, each in its order.
   is_recorded(before, changes, firm, kept, after)
     and dropped == earlier.filter(request => not meets(catalog, request, to))
-    // The new item satisfies the requests that stand, and is the first of the nearest that do.
+    // The new item satisfies the requests that stand, and is preferred to the others that do.
     and is_answer(catalog, kept, changes, from, to)
     and every other in 0..catalog.items.size {
-      if is_answer(catalog, kept, changes, from, other) {
-        (catalog.distance(from, to), to) <= (catalog.distance(from, other), other)
-      }
+      if is_answer(catalog, kept, changes, from, other) { is_preferred(before, to, other) }
     }
     and honors(catalog, firm_among(earlier), to)
     and drops_only_clashes(catalog, firm_among(earlier), earlier, changes, from, to)
+}
+
+// Whether a move should go to the item at `to` rather than the one at `other`. When avoiding
+// repeats, an unseen item beats a seen one. Otherwise the nearer wins, and then the earlier.
+internal spec fn is_preferred(session: Session, to: Size, other: Size) -> Bool {
+  catalog = session.catalog
+  from = session.position
+
+  if session.avoid_repeats and session.seen.has(to) != session.seen.has(other) {
+    return session.seen.has(other)
+  }
+
+  (catalog.distance(from, to), to) <= (catalog.distance(from, other), other)
 }
 
 // Whether each earlier request that the item at `to` breaks was in the way: no item, not even the

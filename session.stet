@@ -6,8 +6,8 @@ import ./offer { Offer, offers_among }
 import ./request { Explanation, Request, RequestError }
 import ./rules {
   are_distinct, are_in, are_in_the_way, are_offers, firm_among, is_request, count_remaining,
-  drops_only_clashes, honors, is_answer, is_askable, is_step, is_word_of, keeps_up, meets,
-  satisfies, went_down, one_more_request,
+  drops_only_clashes, honors, is_answer, is_askable, is_preferred, is_step, is_word_of, keeps_up,
+  meets, satisfies, went_down, one_more_request,
 }
 import ./wording { change_for }
 
@@ -27,6 +27,7 @@ pub type Session {
   claim every request in @requests { is_request(@catalog, request) }
   claim honors(@catalog, @requests, @position)
   claim are_distinct(@requests)
+  claim @seen.has(@position)
 
   // A buyer never loses a firm request, unless they withdraw it.
   claim every pub method except [withdraw] {
@@ -59,6 +60,8 @@ pub fn Session.new(
       and result.item().id == id
       and result.requests.is_empty()
       and result.max_offers == max_offers
+      and result.avoid_repeats == avoid_repeats
+      and every other: Size { result.seen.has(other) == (other == result.position) }
   }
 
   position = catalog.position(id) else fail :unknown_item(id)
@@ -164,6 +167,8 @@ pub fn Session.ask(edit self, changes: [Change], firm: Bool = false) -> Step fai
 fn Session.choose(self, candidates: [Size]) -> Size {
   require not candidates.is_empty()
   proved require are_in(@catalog, candidates)
+  claim candidates.has(result)
+  claim every other in candidates { is_preferred(self, result, other) }
 
   if @avoid_repeats {
     unseen = candidates.filter(to => not @seen.has(to))
@@ -175,7 +180,7 @@ fn Session.choose(self, candidates: [Size]) -> Size {
 
 fn Session.stay(self, take explanation: Explanation) -> Step {
   claim identical(result.item, @item()) and result.dropped.is_empty()
-  claim result.explanation == old explanation
+  claim result.explanation == old explanation and not result.is_repeat
   claim are_offers(@catalog, result.offers, @max_offers, @requests, @position)
 
   Step { item: @item(), explanation, offers: @offers() }
@@ -189,6 +194,8 @@ pub fn Session.withdraw(edit self, request: Request) -> List<Offer> fails Reques
   claim identical(@catalog, old @catalog)
     and @position == old @position
     and @max_offers == old @max_offers
+    and @avoid_repeats == old @avoid_repeats
+    and identical(@seen, old @seen)
   claim @requests == (old @requests).filter(other => other != request)
   claim if succeeds {
     are_offers(@catalog, result, @max_offers, @requests, @position)
