@@ -1,5 +1,5 @@
 # critique
-"Like this, but cheaper." This package steers a buyer through a catalog. Each request moves to the most similar item that satisfies it, and honors the earlier requests where it can. Each step also offers the trade-offs that the remaining items really make, such as "cheaper and smaller but slower (12 items)". A buyer can set a limit such as a budget, make it firm so that it's never dropped, and withdraw it later.
+"Like this, but cheaper." This package steers a buyer through a catalog. Each request moves to the most similar item that satisfies it, and honors the earlier requests where it can. Each step also offers the trade-offs that the remaining items really make, such as "cheaper and smaller but slower (12 items)". A buyer can set a limit such as a budget, make it firm so that it's never dropped, and withdraw it later. A session that's started with `avoid_repeats: true` prefers items that the buyer hasn't seen, and in any session a step's `is_repeat` says that it went back to one that they have.
 
 Add it to a program with `stet add DIR shop/critique`, where DIR is this folder.
 
@@ -8,6 +8,7 @@ import shop/critique { Attribute, Catalog, Item, Session, Step }
 
 fn show(wish: Str, step: Step) {
   Console.print("{wish}: {step.item.id}")
+  if step.is_repeat { Console.print("  you saw this earlier") }
   if step.explanation is some(why) { Console.print("  stayed: {why}") }
   for request in step.dropped { Console.print("  dropped: {request}") }
   for offer in step.offers { Console.print("  offer: {offer}") }
@@ -39,6 +40,10 @@ fn main() {
     for request in requests { _ = session.withdraw(request) }
     show("lighter, with no budget", session.say("lighter"))
   }
+
+  // This buyer isn't sent back to Pro, though it's more like Plus than Work is.
+  var browsing = Session.new(catalog, "Pro", max_offers: 0, avoid_repeats: true)
+  for _ in 0..3 { show("another Acme", browsing.ask([:to("brand", "Acme")])) }
 }
 ```
 That prints:
@@ -46,6 +51,7 @@ That prints:
 cheaper: Plus
   offer: cheaper but heavier (2 items)
 lighter: Pro
+  you saw this earlier
   dropped: cheaper (from Pro)
   offer: lighter but pricier, with brand Crest (1 item)
 lighter: Feather
@@ -59,8 +65,13 @@ lighter: Work
   stayed: no other item fits "lighter" without giving up "price at most 1000 (from Feather)"
   offer: cheaper but heavier (1 item)
 lighter, with no budget: Plus
+  you saw this earlier
   offer: lighter but pricier (2 items)
   offer: lighter but pricier, with brand Crest (1 item)
+another Acme: Plus
+another Acme: Work
+another Acme: Plus
+  you saw this earlier
 ```
 demo/main.stet shops for a laptop in a CSV file. Build it with `stet build demo/main.stet -o tmp/demo`, and try `tmp/demo cheaper 1 lighter`, where a number takes that offer.
 
@@ -70,7 +81,7 @@ demo/main.stet shops for a laptop in a CSV file. Build it with `stet build demo/
 | `Attribute.number(name, lower_word, higher_word)` | Describes a number. `better` is the way that buyers like it to go, if any, and `min_change` is the least difference that counts. |
 | `Attribute.choice(name)` | Describes a label, such as a brand. Both kinds take a `weight`, for how much they count toward similarity. |
 | `Catalog.new(attributes, items)` | Checks the items, which each have one value for each attribute, in order. A number is an `Amount`, an exact decimal with six places, within about 9 trillion of zero. |
-| `Session.new(catalog, id, max_offers = 3)` | Starts at an item. Sessions share the catalog's items, and a copy of a session is an undo point. |
+| `Session.new(catalog, id, max_offers = 3, avoid_repeats = false)` | Starts at an item. Sessions share the catalog's items, and a copy of a session is an undo point, with its own record of what's been seen. |
 | `session.say("cheaper")` | Asks for one change by its word, and returns a `Step`. |
 | `session.ask([:lower("price"), :same("brand")])` | Asks for several at once, as one request. The others are `:higher`, `:different` and `:to("brand", "Acme")`. |
 | `session.ask([:at_most("price", 1000)])` | Sets a limit, alone or with other changes. The other limits are `:at_least` and `:other_than("brand", "Acme")`. |
@@ -79,24 +90,25 @@ demo/main.stet shops for a laptop in a CSV file. Build it with `stet build demo/
 | `session.withdraw(request)` | Withdraws one request, taken from `session.requests` or an explanation, and returns the offers as they now are. The item stays. |
 | `session.item()`, `.offers()`, `.requests`, `.remaining()` | Return the current item, its offers, the requests that stand, and the positions in `catalog.items` of the other items that satisfy them. |
 
-A `Step` has the `item`, its `offers`, the `dropped` requests, and an `explanation` if the item stayed. The last three print as English, and have fields for wording them yourself. Only a caller's mistake, such as an unknown attribute, fails. A negative `weight` or `min_change` doesn't fit its type and panics in the caller, so check one that comes from outside with `Weight.of` or `Margin.of`.
+A `Step` has the `item`, its `offers`, the `dropped` requests, and an `explanation` if the item stayed. The last three print as English, and have fields for wording them yourself. Its `is_repeat` is true if it moved to an item that was already seen. Only a caller's mistake, such as an unknown attribute, fails. A negative `weight` or `min_change` doesn't fit its type and panics in the caller, so check one that comes from outside with `Weight.of` or `Margin.of`.
 
 ## How it decides
 - **A request is measured from the item where it was made.** "Cheaper" at a $900 item goes on meaning "under $900" until it's dropped.
 - **A limit is exact and inclusive,** whatever the attribute's `min_change` or the current item's value. An unknown value never satisfies one.
 - **The item stays rather than break a firm request.** The reason is then `:firm_in_the_way(requests)`, and withdrawing those lets the same request move it. A firm request that the current item satisfies stands with no move, and the reason is `:firm_and_met`.
 - **Only the requests that are in the way are dropped.** When a move can't keep them all, the firm requests are kept, and the ordinary ones are taken from newest to oldest. Each is kept if another item satisfies it along with the latest and those kept so far. So one newer request outranks any number of older ordinary ones.
+- **Avoiding a repeat never costs a request.** An item is seen once it has been the current one. With `avoid_repeats`, the requests to keep are settled as usual, and the move is to the most similar unseen item that satisfies them. If all that do were seen, it's to the most similar of those. Seen items still count among the remaining items and in the offers.
 - **Similarity** is a weighted mean of each attribute's gap. For numbers that's their difference as a share of the catalog's range, so one far outlier makes an attribute count for less. For labels it's 0 or 1, and for an unknown value it's 1. Means are compared to twelve places, and a tie goes to the earlier item.
 - **An offer** is two or three changes, counted among the remaining items. Those with both a gain and a loss come first. Each is the bundle that covers the most of the items' changes that earlier offers didn't. For a choice, only the commonest other label is considered, so a bundle with a rarer label is never offered.
 
 A step looks at every item, and again for each request that stands, so a step after 400 requests that were all kept took 60 times as long as the first. With 20 attributes, bench/main.stet averaged 2 ms a step for 10,000 items, 35 ms for 100,000, and 1.2 s in 660 MB for a million. At worst, the search for offers grows with the cube of the number of attributes.
 
 ## What's proved
-These hold for every catalog and every series of requests, firm or ordinary, and withdrawals. The claims' terms are defined in rules.stet, similarity.stet and phrases.stet, apart from the code.
+These hold for every catalog and every series of requests, firm or ordinary, and withdrawals, whether or not the session avoids repeats. The claims' terms are defined in rules.stet, similarity.stet and phrases.stet, apart from the code.
 
 **Starting**
 - `Catalog.new` keeps the attributes and items as given, in order. It fails exactly when an id, a name or a word is repeated, or an item's values don't fit.
-- `Session.new` starts at the item with that id, with no requests. It fails exactly when there's no such item.
+- `Session.new` starts at the item with that id, with no requests, and avoids repeats just if it's asked to. It fails exactly when there's no such item.
 
 **Moving**
 - `ask` moves to another item that satisfies the request, or else stays and gives an explanation. It stays in just four cases, and the first that applies is the answer.
@@ -109,13 +121,18 @@ These hold for every catalog and every series of requests, firm or ordinary, and
 - No request is dropped while any item, including the current one, satisfies them all.
 - A request is dropped only if no item satisfies it along with the firm ones, the latest and the newer ones that were kept. So the new item never satisfies it, and it's never lost for the sake of an older one that isn't firm.
 - After a move, the earlier requests that the new item satisfies stand in their old order, followed by the latest. Each of the others is reported once, oldest first.
-- No item that satisfies the same requests is nearer by `catalog.distance`, or as near and earlier in the catalog.
+- No item that satisfies the same requests is nearer by `catalog.distance`, or as near and earlier in the catalog. The one exception is a seen item that's passed over for an unseen one, in a session that avoids repeats.
 - That distance is the weighted mean of the gaps, in trillionths. It's off by at most a half, for rounding, and a further 1/32,768 for each attribute. So items whose means are equal, or differ by less than that, may come in either order. But an item that's at least as close in every attribute is never farther.
 
 **Firm requests and withdrawing**
 - The current item satisfies every request that stands, and no call but `withdraw` removes a firm one.
 - The firm requests that are given as in the way are those that a move would drop if only the firm ones stood, and were ordinary, oldest first. Each can be withdrawn, and then the same request moves the item.
 - `withdraw` removes just the request that it's given, even if the same one was made twice. The item stays, the others keep their order, and its offers keep the promises below. It fails exactly when the request doesn't stand, and then changes nothing.
+
+**Repeats**
+- At first only the starting item is seen. Each step adds just its own item, and `withdraw` changes nothing that's seen.
+- A step's `is_repeat` is true exactly when it moved to an item that was already seen.
+- In a session that avoids repeats, a step is never a repeat if an unseen item satisfies the latest request and the earlier ones that were kept.
 
 **Offers**
 - There are at most `max_offers`. Each is two or three changes that aren't all losses, with no limit among them, and its count is exactly how many remaining items make them, which is never zero.
