@@ -1,7 +1,9 @@
 // This file is only here for its proofs, and the package's users can't import it.
 import ./change { Change }
 import ./request { Request }
-import ./rules { are_distinct, are_in_the_way, firm_among, is_answer, is_askable, meets, satisfies }
+import ./rules {
+  are_distinct, are_in_the_way, firm_among, honors, is_answer, is_askable, meets, satisfies,
+}
 import ./session { Session, Step }
 
 // An offer is always accepted, gives what it said, and never costs a request, even as a firm one.
@@ -101,4 +103,12 @@ proof fn way_is_clear(before: Session, after: Session, changes: [Change], named:
   }
 
   claim is_clear(after, changes)
+
+  // An item that breaks no firm request but the named ones satisfies all those that are left.
+  spec firm = firm_among(before.requests)
+  prove every to: Int {
+    if named == firm.filter(request => not meets(before.catalog, request, to)) {
+      honors(after.catalog, firm_among(after.requests), to)
+    }
+  }
 }
