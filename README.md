@@ -113,20 +113,21 @@ These hold for every catalog and every series of requests, firm or ordinary, and
 **Moving**
 - `ask` moves to another item that satisfies the request, or else stays and gives an explanation. It stays in just four cases, and the first that applies is the answer.
   1. The request is firm and the current item satisfies it. It's added to the earlier requests.
-  2. No other item satisfies it. Nothing changes.
+  2. No other item satisfies it. The request isn't remembered, so a later move may break it without saying so.
   3. Only the current item satisfies it along with all the earlier requests. It's added to those.
-  4. Every item that satisfies it breaks a firm request. Nothing changes.
+  4. Every item that satisfies it breaks a firm request. As in case 2, it isn't remembered, even if it's firm itself.
 - `ask` fails exactly when a request is empty, names an unknown attribute or doesn't suit the attribute's kind, and then it changes nothing.
 - `say` keeps every promise of `ask`, for the change that its word stands for. So "cheaper" never moves to an item that costs as much, or has no price. It fails exactly when no attribute has that word, and then changes nothing.
 - No request is dropped while any item, including the current one, satisfies them all.
 - A request is dropped only if no item satisfies it along with the firm ones, the latest and the newer ones that were kept. So the new item never satisfies it, and it's never lost for the sake of an older one that isn't firm.
 - After a move, the earlier requests that the new item satisfies stand in their old order, followed by the latest. Each of the others is reported once, oldest first.
-- No item that satisfies the same requests is nearer by `catalog.distance`, or as near and earlier in the catalog. The one exception is a seen item that's passed over for an unseen one, in a session that avoids repeats.
-- That distance is the weighted mean of the gaps, in trillionths. It's off by at most a half, for rounding, and a further 1/32,768 for each attribute. So items whose means are equal, or differ by less than that, may come in either order. But an item that's at least as close in every attribute is never farther.
+- Of the other items that satisfy the latest request and the kept ones, a move goes to the nearest by `catalog.distance`, and a tie goes to the earlier in the catalog. In a session that avoids repeats, unseen items come before seen ones.
+- That distance is the weighted mean of the gaps, in trillionths. Rounding puts it off by at most half a trillionth, plus 1/32,768 of one for each attribute. So items whose means are within about a trillionth of each other may come in either order. But an item that's at least as close in every attribute is never farther.
 
 **Firm requests and withdrawing**
 - The current item satisfies every request that stands, and no call but `withdraw` removes a firm one.
-- The firm requests that are given as in the way are those that a move would drop if only the firm ones stood, and were ordinary, oldest first. Each can be withdrawn, and then the same request moves the item.
+- When firm requests are in the way, withdrawing all of the ones that are named lets the same request move the item.
+- They're named oldest first, and picked as dropped requests are, so newer firm requests are kept before older ones. That makes them one way out, and not always the only one.
 - `withdraw` removes just the request that it's given, even if the same one was made twice. The item stays, the others keep their order, and its offers keep the promises below. It fails exactly when the request doesn't stand, and then changes nothing.
 
 **Repeats**
@@ -141,7 +142,9 @@ These hold for every catalog and every series of requests, firm or ordinary, and
 
 **Words**
 - The `text` of an offer or a request, standing or dropped, is the words for just its changes, with the losses after any "but". A request's also names the item where it was made.
-- When no other item satisfies a request, the explanation names the first change that none makes, and blames an unknown value exactly when the current item has none to compare with, which a limit never needs. It says that the changes only fail together exactly when each is possible alone. The reason is `:firm_and_met`, `:already_fits` or `:firm_in_the_way` exactly in cases 1, 3 and 4 above. An explanation's `text` says the same as its reason.
+- An explanation's reason is `:firm_and_met`, `:already_fits` or `:firm_in_the_way` exactly in cases 1, 3 and 4 above.
+- In case 2, it names the first change that no other item makes, or if each is possible alone, says that they only fail together. It blames an unknown value exactly when that change compares with a value that the current item lacks.
+- An explanation's `text` is true in cases 1, 2 and 3. In case 4, it's only proved to name the request and the firm ones in the way. Its words "no other item fits … without giving up …" can be false when several firm requests stand, since giving up a newer one instead may also work. REVIEWS.md has an example.
 
 **Crashes**
 - No call panics, unless it runs out of memory or `catalog.distance` is given a position that isn't in the catalog. `Catalog.new`, `ask`, `say`, `withdraw` and `offers` always finish.
