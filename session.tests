@@ -221,6 +221,40 @@ test "a request that only the current item fits along with the others is explain
   expect texts(session.requests) == ["brand Bolt (from Go)", "faster (from Go)"]
 }
 
+test "a budget that only the current item fits stands, until it's reported as dropped" {
+  var session = at("Go")
+  budget = session.ask([:at_most("price", 800)])
+  expect texts(session.requests) == ["price at most 800 (from Go)"]
+  expect budget.item.id == "Go" and budget.dropped.is_empty()
+  expect budget.explanation?.reason == :already_fits
+  expect budget.explanation?.text == `only Go fits "price at most 800"`
+  expect session.remaining().is_empty() and budget.offers.is_empty()
+
+  brand = session.ask([:to("brand", "Bolt")])
+  expect brand.item.id == "Go" and brand.dropped.is_empty()
+  expect brand.explanation?.text == `only Go fits "brand Bolt" along with the earlier requests`
+
+  step = session.say("faster")
+  expect step.item.id == "Work" and texts(step.dropped) == ["price at most 800 (from Go)"]
+  expect texts(session.requests) == ["brand Bolt (from Go)", "faster (from Go)"]
+}
+
+test "so does a brand that only the current item has" {
+  var session = at("Feather")
+  stay = session.ask([:to("brand", "Crest")])
+  expect stay.item.id == "Feather" and stay.explanation?.text == `only Feather fits "brand Crest"`
+
+  step = session.say("cheaper")
+  expect step.item.id == "Air" and texts(step.dropped) == ["brand Crest (from Feather)"]
+}
+
+test "a budget that not even the current item fits doesn't stand" {
+  var session = at("Go")
+  step = session.ask([:at_most("price", 600)])
+  expect step.item.id == "Go" and step.explanation?.text == `no other item fits "price at most 600"`
+  expect session.requests.is_empty() and session.remaining().size == 6
+}
+
 test "a copy of a session goes its own way" {
   var session = at("Pro")
   before = session
