@@ -23,6 +23,7 @@ internal spec fn is_step(
     and are_offers(after.catalog, step.offers, after.max_offers, after.requests, after.position)
     and if not step.dropped.is_empty() { not can_keep_all(before, changes) }
     and is_accounted_for(before, step.dropped, after)
+    and is_remembered(before, changes, firm, after)
     and tracks_seen(before, step, after)
     and if before.avoid_repeats and step.is_repeat { not has_new_answer(before, after) }
     and if step.explanation is some(why) { explains(before.catalog, changes, before.position, why) }
@@ -55,6 +56,18 @@ spec fn can_keep_all(session: Session, changes: [Change]) -> Bool {
 spec fn is_accounted_for(before: Session, dropped: [Request], after: Session) -> Bool {
   every request in dropped { not meets(after.catalog, request, after.position) }
     and every request in before.requests { after.requests.has(request) != dropped.has(request) }
+}
+
+// A buyer whose item satisfies what they just asked for will count on it, so it stands, whether or
+// not the item moved.
+spec fn is_remembered(before: Session, changes: [Change], firm: Bool, after: Session) -> Bool {
+  if not satisfies(before.catalog, changes, before.position, after.position) { return true }
+
+  after.requests.last() is some(last)
+    and not before.requests.has(last)
+    and last.changes == changes
+    and last.from == before.position
+    and last.is_firm == firm
 }
 
 // A step adds just its own item to those that were seen, and is a repeat exactly when it moves to
