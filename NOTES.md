@@ -24,10 +24,12 @@ For example, with that ticket's laptops, from Pro: brand Acme (Plus), brand Acme
 16. Withdrawing a request removes just that one. My item stays, and the others keep their order.
 17. When I avoid repeats, I'm not sent back to an item that I've seen if a new one would do. One would do if it satisfies my latest request and the earlier ones that I keep.
 18. A step is marked as a repeat exactly when it moved me to an item that I'd seen.
+19. A request that my item satisfied once I'd made it stands until I withdraw that very request, or I'm told that it was dropped.
 
 ## Other rules
-- A request that no other item satisfies isn't remembered, so it never costs a later one. Nor is one that firm requests are in the way of.
-- But a firm request that the current item satisfies always stands, and the item stays.
+- A request that no item satisfies isn't remembered, so it never costs a later one. Nor is one that firm requests are in the way of.
+- A firm request that the current item satisfies always stands, and the item stays.
+- So does an ordinary one that only the current item satisfies. Nothing then remains, and the explanation doesn't mention the earlier requests, even if there are some.
 - The firm requests in the way are those that would be dropped if only they stood, and were ordinary. They're given oldest first.
 - A request that's made twice stands twice, and each is withdrawn by itself.
 - A request of several changes is kept or dropped whole. A dropped request never comes back by itself.
@@ -36,7 +38,7 @@ For example, with that ticket's laptops, from Pro: brand Acme (Plus), brand Acme
 - Avoiding repeats only changes which item a move goes to. It never decides whether the item moves or which requests are dropped, and seen items still count among the remaining items and in the offers.
 - An unknown value is never lower, higher, the same or different. From an item with one, only `:to` and the limits can be met on that attribute.
 - Two numbers that are less than `min_change` apart are the same. A limit ignores `min_change`, and includes its bound.
-- When no other item satisfies a request, the explanation names the first change that none makes, or else says that the changes only fail together.
+- When no item satisfies a request, the explanation names the first change that none makes, or else says that the changes only fail together.
 - The remaining items are the other items that satisfy every standing request, even if that leaves no offers.
 - An offer names only a choice's commonest other label, since allowing more would crowd out offers such as "cheaper".
 - An offer never contains a limit and is never all losses, and no two offers have just the same items.

@@ -113,9 +113,10 @@ These hold for every catalog and every series of requests, firm or ordinary, and
 **Moving**
 - `ask` moves to another item that satisfies the request, or else stays and gives an explanation. It stays in just four cases, and the first that applies is the answer.
   1. The request is firm and the current item satisfies it. It's added to the earlier requests.
-  2. No other item satisfies it. The request isn't remembered, so a later move may break it without saying so.
+  2. No item satisfies it, not even the current one. The request isn't remembered.
   3. Only the current item satisfies it along with all the earlier requests. It's added to those.
   4. Every item that satisfies it breaks a firm request. As in case 2, it isn't remembered, even if it's firm itself.
+- A request that the buyer's item satisfies once it's made always stands, whether or not the item moved. At each later step it either still stands or is reported as dropped.
 - `ask` fails exactly when a request is empty, names an unknown attribute or doesn't suit the attribute's kind, and then it changes nothing.
 - `say` keeps every promise of `ask`, for the change that its word stands for. So "cheaper" never moves to an item that costs as much, or has no price. It fails exactly when no attribute has that word, and then changes nothing.
 - No request is dropped while any item, including the current one, satisfies them all.

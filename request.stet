@@ -1,7 +1,7 @@
 // What a buyer asks for, and the reasons that it may be refused or go unmet.
 import ./catalog { Catalog }
 import ./change { Change, narrow }
-import ./rules { are_in, explains, is_askable, is_possible, is_request, meets }
+import ./rules { are_in, explains, has_answer, is_askable, is_possible, is_request, meets }
 import ./wording { describe, listed }
 
 // A request is measured from the item that the buyer was looking at, for as long as it stands. So
@@ -117,7 +117,7 @@ Explanation is Shown {
   fn text(self) -> Text { @text }
 }
 
-// Explains a request that none of the other items satisfies.
+// Explains a request that no item satisfies.
 internal fn Request.explain(self, catalog: Catalog, others: [Size]) -> Explanation {
   proved require is_request(catalog, self) and are_in(catalog, others)
   proved require every to in 0..catalog.items.size { others.has(to) == (to != @from) }
@@ -142,13 +142,14 @@ internal fn Request.explain(self, catalog: Catalog, others: [Size]) -> Explanati
   }
 }
 
-// Explains a request that the current item satisfies, when any move would cost an earlier one.
-internal fn Request.explain_already_fits(self, catalog: Catalog) -> Explanation {
-  proved require is_request(catalog, self)
+// Explains a request that only the current item satisfies along with the earlier ones. Those are
+// only mentioned if other items fit the request by itself.
+internal fn Request.explain_already_fits(self, catalog: Catalog, others_fit: Bool) -> Explanation {
+  proved require is_request(catalog, self) and others_fit == has_answer(catalog, @changes, @from)
   claim result.reason is :already_fits and explains(catalog, @changes, @from, result)
 
-  id = catalog.items[@from].id
-  text = "only {id} fits \"{describe(catalog, @changes)}\" along with the earlier requests"
+  var text = "only {catalog.items[@from].id} fits \"{describe(catalog, @changes)}\""
+  if others_fit { text.add(" along with the earlier requests") }
   Explanation { reason: :already_fits, text }
 }
 

@@ -87,11 +87,12 @@ spec fn has_new_answer(before: Session, after: Session) -> Bool {
   }
 }
 
-// When no other item satisfies the request, the item stays and nothing changes.
+// When no item satisfies the request, the item stays and nothing changes.
 spec fn is_stay(before: Session, changes: [Change], dropped: [Request], after: Session) -> Bool {
-  identical(after, before) and dropped.is_empty() and every other in 0..before.catalog.items.size {
-    not is_answer(before.catalog, [], changes, before.position, other)
-  }
+  identical(after, before)
+    and dropped.is_empty()
+    and not satisfies(before.catalog, changes, before.position, before.position)
+    and not has_answer(before.catalog, changes, before.position)
 }
 
 // Whether the item stays, and the request stands after all of the earlier ones.
@@ -107,8 +108,8 @@ spec fn is_added(
     and is_recorded(before, changes, firm, before.requests, after)
 }
 
-// When the current item satisfies the request, and others do too but each breaks an earlier one,
-// the item stays and the request stands with the rest.
+// When only the current item satisfies the request along with the earlier ones, the item stays and
+// the request stands with the rest.
 spec fn is_only_fit(
   before: Session,
   changes: [Change],
@@ -120,7 +121,6 @@ spec fn is_only_fit(
 
   is_added(before, changes, false, dropped, after)
     and satisfies(catalog, changes, from, from)
-    and any other in 0..catalog.items.size { is_answer(catalog, [], changes, from, other) }
     and every other in 0..catalog.items.size {
       not is_answer(catalog, before.requests, changes, from, other)
     }
@@ -168,8 +168,8 @@ spec fn is_recorded(
     and after.requests[..after.requests.size - 1] == kept
 }
 
-// Whether the words say the same as the reason. For a request that no other item satisfies, that
-// has to name the first change that none makes, or else say that there's no such change.
+// Whether the words say the same as the reason. For a request that no item satisfies, that has
+// to name the first change that none makes, or else say that there's no such change.
 internal spec fn explains(
   catalog: Catalog,
   changes: [Change],
@@ -178,12 +178,12 @@ internal spec fn explains(
 ) -> Bool {
   match why.reason {
     :already_fits => {
-      why.text
-        == "only "
-          + catalog.items[from].id
-          + ` fits "`
-          + phrase(catalog, changes)
-          + `" along with the earlier requests`
+      only = "only " + catalog.items[from].id + ` fits "` + phrase(catalog, changes) + `"`
+      if has_answer(catalog, changes, from) {
+        why.text == only + " along with the earlier requests"
+      } else {
+        why.text == only
+      }
     }
     :firm_and_met => {
       why.text == catalog.items[from].id + ` already fits "` + phrase(catalog, changes) + `"`
@@ -219,6 +219,11 @@ spec fn is_first_unmet(catalog: Catalog, changes: [Change], from: Int, change: C
       and not is_possible(catalog, change, from)
       and every earlier in 0..at { is_possible(catalog, changes[earlier], from) }
   }
+}
+
+// Whether some other item satisfies a request, leaving the earlier ones aside.
+internal spec fn has_answer(catalog: Catalog, changes: [Change], from: Int) -> Bool {
+  any to in 0..catalog.items.size { is_answer(catalog, [], changes, from, to) }
 }
 
 // Whether some other item makes this change.

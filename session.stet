@@ -128,7 +128,11 @@ pub fn Session.ask(edit self, changes: [Change], firm: Bool = false) -> Step fai
   }
 
   candidates = narrow(@catalog, @others(), changes, @position)
-  if candidates.is_empty() { return @stay(latest.explain(@catalog, @others())) }
+  if candidates.is_empty() {
+    if not is_met { return @stay(latest.explain(@catalog, @others())) }
+    @requests.push(latest)
+    return @stay(latest.explain_already_fits(@catalog, others_fit: false))
+  }
 
   // The firm requests go first. Unless one is in the way, all of `allowed` satisfy them, so only
   // ordinary ones are dropped.
@@ -145,7 +149,7 @@ pub fn Session.ask(edit self, changes: [Change], firm: Bool = false) -> Step fai
     }
 
     @requests.push(latest)
-    return @stay(latest.explain_already_fits(@catalog))
+    return @stay(latest.explain_already_fits(@catalog, others_fit: true))
   }
 
   if not in_the_way.is_empty() {

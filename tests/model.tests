@@ -130,7 +130,13 @@ fn Model.others_satisfying(self, requests: [Asked]) -> List<Int> {
   })
 }
 
-type Answer = firm_and_met | no_item | only_fit | in_the_way(List<Asked>) | moved(List<Asked>)
+type Answer =
+  | firm_and_met
+  | no_item
+  | sole_fit
+  | only_fit
+  | in_the_way(List<Asked>)
+  | moved(List<Asked>)
 
 fn Model.ask(edit self, changes: [Change], is_firm: Bool) -> Answer {
   latest = Asked { changes, from: @current, is_firm }
@@ -139,7 +145,11 @@ fn Model.ask(edit self, changes: [Change], is_firm: Bool) -> Answer {
     return :firm_and_met
   }
 
-  if @others_satisfying([latest]).is_empty() { return :no_item }
+  if @others_satisfying([latest]).is_empty() {
+    if not @world.satisfies(changes, @current, @current) { return :no_item }
+    @asked.push(latest)
+    return :sole_fit
+  }
 
   all = @asked + [latest]
   current_fits = all.all(request => @world.satisfies(request.changes, request.from, @current))
@@ -286,6 +296,7 @@ fn Model.check_answer(self, step: Step, changes: [Change], answer: Answer) {
       expect answer == :firm_and_met
       ("{@current} already fits", "")
     }
+    :already_fits if answer == :sole_fit => ("only {@current} fits", "")
     :already_fits => {
       expect answer == :only_fit
       ("only {@current} fits", " along with the earlier requests")
