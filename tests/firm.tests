@@ -115,6 +115,38 @@ test "three requests in the way are listed with a comma" {
   expect_stay(session.say("faster"), "Work", why)
 }
 
+fn with_budget_and_speed() -> Session {
+  var session = at("Work")
+  _ = session.ask([:at_most("price", 1000)], firm: true)
+  _ = session.ask([:at_least("speed", 60)], firm: true)
+  session
+}
+
+const one_way_out = `no other item fits "lighter" along with all the firm requests, `
+  + "and one way out is to give up "
+
+// Go is lighter and within the budget, but nothing that's faster is.
+test "a budget that could be kept is only named as one way out" {
+  var session = with_budget_and_speed()
+  budget = `"price at most 1000 (from Work)"`
+  why = `no other item fits "faster" without giving up ` + budget
+  expect_stay(session.say("faster"), "Work", why)
+
+  step = session.say("lighter")
+  expect_stay(step, "Work", one_way_out + budget)
+  expect in_the_way(step) == [session.requests[0]]
+
+  _ = session.withdraw(in_the_way(step)[0])
+  expect_move(session.say("lighter"), "Plus")
+}
+
+test "so it is when another of the named requests does have to go" {
+  var session = with_budget_and_speed()
+  _ = session.ask([:at_least("weight", 2)], firm: true)
+  names = `"price at most 1000 (from Work)" and "weight at least 2 (from Work)"`
+  expect_stay(session.say("lighter"), "Work", one_way_out + names)
+}
+
 test "a word can be firm, and counts among the earlier requests" {
   var session = at("Pro")
   expect_move(session.say("cheaper", firm: true), "Plus")
