@@ -374,6 +374,19 @@ fn check_way_clears(take session: Session, in_the_way: [Request], changes: [Chan
   expect session.ask(changes, firm).explanation is none
 }
 
+// Takes an explanation at its word. If it says that a firm request has to be given up, then keeping
+// that one and withdrawing all of the others mustn't let the buyer move.
+fn check_none_could_be_kept(session: Session, why: Explanation, changes: [Change], firm: Bool) {
+  :firm_in_the_way(named) = why.reason else return
+  if not why.text.contains("without giving up") { return }
+
+  for kept in named {
+    var trial = copy session
+    for other in session.requests.filter(request => request != kept) { _ = trial.withdraw(other) }
+    expect trial.ask(changes, firm).explanation is not none
+  }
+}
+
 fn walk(seed: u64, size: Size, width: Size, max_offers: Size) {
   var rng = random.new(seed)
   world = random_world(edit rng, size, width)
@@ -409,6 +422,7 @@ fn walk(seed: u64, size: Size, width: Size, max_offers: Size) {
     for request in step.dropped + session.requests { world.check_request(request) }
     model.check_offers(step.offers)
     offers = step.offers
+    if step.explanation is some(why) { check_none_could_be_kept(session, why, changes, firm) }
     if step.explanation?.reason is some(:firm_in_the_way(requests)) {
       check_way_clears(session, requests, changes, firm)
     }
