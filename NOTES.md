@@ -25,6 +25,7 @@ For example, with that ticket's laptops, from Pro: brand Acme (Plus), brand Acme
 17. When I avoid repeats, I'm not sent back to an item that I've seen if a new one would do. One would do if it satisfies my latest request and the earlier ones that I keep.
 18. A step is marked as a repeat exactly when it moved me to an item that I'd seen.
 19. A request that my item satisfied once I'd made it stands until I withdraw that very request, or I'm told that it was dropped.
+20. I'm never told that I have to give up a firm request that I could keep.
 
 ## Other rules
 - A request that no item satisfies isn't remembered, so it never costs a later one. Nor is one that firm requests are in the way of.

@@ -95,7 +95,7 @@ A `Step` has the `item`, its `offers`, the `dropped` requests, and an `explanati
 ## How it decides
 - **A request is measured from the item where it was made.** "Cheaper" at a $900 item goes on meaning "under $900" until it's dropped.
 - **A limit is exact and inclusive,** whatever the attribute's `min_change` or the current item's value. An unknown value never satisfies one.
-- **The item stays rather than break a firm request.** The reason is then `:firm_in_the_way(requests)`, and withdrawing those lets the same request move it. A firm request that the current item satisfies stands with no move, and the reason is `:firm_and_met`.
+- **The item stays rather than break a firm request.** The reason is then `:firm_in_the_way(requests)`, and withdrawing those lets the same request move it. The words are "no other item fits … without giving up …" if each of those has to go, and otherwise "… along with all the firm requests, and one way out is to give up …". A firm request that the current item satisfies stands with no move, and the reason is `:firm_and_met`.
 - **Only the requests that are in the way are dropped.** When a move can't keep them all, the firm requests are kept, and the ordinary ones are taken from newest to oldest. Each is kept if another item satisfies it along with the latest and those kept so far. So one newer request outranks any number of older ordinary ones.
 - **Avoiding a repeat never costs a request.** An item is seen once it has been the current one. With `avoid_repeats`, the requests to keep are settled as usual, and the move is to the most similar unseen item that satisfies them. If all that do were seen, it's to the most similar of those. Seen items still count among the remaining items and in the offers.
 - **Similarity** is a weighted mean of each attribute's gap. For numbers that's their difference as a share of the catalog's range, so one far outlier makes an attribute count for less. For labels it's 0 or 1, and for an unknown value it's 1. Means are compared to twelve places, and a tie goes to the earlier item.
@@ -145,7 +145,7 @@ These hold for every catalog and every series of requests, firm or ordinary, and
 - The `text` of an offer or a request, standing or dropped, is the words for just its changes, with the losses after any "but". A request's also names the item where it was made.
 - An explanation's reason is `:firm_and_met`, `:already_fits` or `:firm_in_the_way` exactly in cases 1, 3 and 4 above.
 - In case 2, it names the first change that no other item makes, or if each is possible alone, says that they only fail together. It blames an unknown value exactly when that change compares with a value that the current item lacks.
-- An explanation's `text` is true in cases 1, 2 and 3. In case 4, it's only proved to name the request and the firm ones in the way. Its words "no other item fits … without giving up …" can be false when several firm requests stand, since giving up a newer one instead may also work. REVIEWS.md has an example.
+- An explanation's `text` is true in all four cases. In case 4, it says "without giving up" exactly when each firm request that it names has to go, because no other item satisfies that one along with the latest. Otherwise it gives them as one way out.
 
 **Crashes**
 - No call panics, unless it runs out of memory or `catalog.distance` is given a position that isn't in the catalog. `Catalog.new`, `ask`, `say`, `withdraw` and `offers` always finish.

@@ -1,7 +1,9 @@
 // What a buyer asks for, and the reasons that it may be refused or go unmet.
 import ./catalog { Catalog }
 import ./change { Change, narrow }
-import ./rules { are_in, explains, has_answer, is_askable, is_possible, is_request, meets }
+import ./rules {
+  are_in, explains, has_answer, is_answer, is_askable, is_possible, is_request, meets,
+}
 import ./wording { describe, listed }
 
 // A request is measured from the item that the buyer was looking at, for as long as it stands. So
@@ -108,7 +110,7 @@ pub type Reason =
   | not_together           // Each change is made by some other item, but none makes them all.
   | already_fits           // Only the current item satisfies this and every earlier request.
   | firm_and_met           // The request is firm, and the current item satisfies it.
-  // Each item that satisfies the request breaks a firm one. These are in the way, oldest first.
+  // Each item that satisfies the request breaks a firm one. These are a way out, oldest first.
   | firm_in_the_way(List<Request>)
 
 pub data Explanation { reason: Reason, text: Text }
@@ -162,13 +164,32 @@ internal fn Request.explain_firm_and_met(self, catalog: Catalog) -> Explanation 
   Explanation { reason: :firm_and_met, text }
 }
 
-// Explains a request that no item satisfies without breaking one of these firm requests.
-internal fn Request.explain_in_the_way(self, catalog: Catalog, firm: [Request]) -> Explanation {
+// Explains a request that the candidates satisfy, but that can't move the item until these firm
+// requests, or perhaps some others, are withdrawn.
+internal fn Request.explain_in_the_way(
+  self,
+  catalog: Catalog,
+  firm: [Request],
+  candidates: [Size],
+) -> Explanation {
   proved require is_request(catalog, self) and not firm.is_empty()
+  proved require every request in firm { is_request(catalog, request) }
+  proved require every to: Size {
+    candidates.has(to) == is_answer(catalog, [], @changes, @from, to)
+  }
+
   claim result.reason is :firm_in_the_way(named) and named == firm
   claim explains(catalog, @changes, @from, result)
 
   names = listed(firm.map(request => "\"{request.text}\"")) else panic("a request is in the way")
-  text = "no other item fits \"{describe(catalog, @changes)}\" without giving up {names}"
+  each_has_to_go =
+    firm.all(request => narrow(catalog, candidates, request.changes, request.from).is_empty())
+  way_out = if each_has_to_go {
+    "without giving up"
+  } else {
+    "along with all the firm requests, and one way out is to give up"
+  }
+
+  text = "no other item fits \"{describe(catalog, @changes)}\" {way_out} {names}"
   Explanation { reason: :firm_in_the_way(firm), text }
 }

@@ -189,11 +189,14 @@ internal spec fn explains(
       why.text == catalog.items[from].id + ` already fits "` + phrase(catalog, changes) + `"`
     }
     :firm_in_the_way(firm) => {
-      why.text
-        == `no other item fits "`
-          + phrase(catalog, changes)
-          + `" without giving up `
-          + in_a_row(firm.map(request => `"` + request.text + `"`))
+      start = `no other item fits "` + phrase(catalog, changes) + `" `
+      names = in_a_row(firm.map(request => `"` + request.text + `"`))
+      if any request in firm { could_be_kept(catalog, request, changes, from) } {
+        why.text
+          == start + "along with all the firm requests, and one way out is to give up " + names
+      } else {
+        why.text == start + "without giving up " + names
+      }
     }
     :not_together => {
       every change in changes { is_possible(catalog, change, from) }
@@ -210,6 +213,14 @@ internal spec fn explains(
         and why.text
           == catalog.items[from].id + " has no known " + name_in(change) + " to compare with"
     }
+  }
+}
+
+// Whether another item satisfies an earlier request along with a new one. A buyer is never told
+// that they have to give up such a request.
+spec fn could_be_kept(catalog: Catalog, request: Request, changes: [Change], from: Int) -> Bool {
+  any to in 0..catalog.items.size {
+    is_answer(catalog, [], changes, from, to) and meets(catalog, request, to)
   }
 }
 

@@ -154,7 +154,7 @@ pub fn Session.ask(edit self, changes: [Change], firm: Bool = false) -> Step fai
 
   if not in_the_way.is_empty() {
     proof blame_is_fair(self, changes, candidates, in_the_way, allowed, allowed[0])
-    return @stay(latest.explain_in_the_way(@catalog, in_the_way))
+    return @stay(latest.explain_in_the_way(@catalog, in_the_way, candidates))
   }
 
   next = @choose(honoring)

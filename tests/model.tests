@@ -303,7 +303,14 @@ fn Model.check_answer(self, step: Step, changes: [Change], answer: Answer) {
     }
     :firm_in_the_way(requests) => {
       expect answer == :in_the_way(as_asked(requests))
-      ("no other item fits", " without giving up {quoted_list(requests)}")
+      latest = Asked { changes, from: @current }
+      way_out = if as_asked(requests).all(named => @others_satisfying([named, latest]).is_empty()) {
+        "without giving up"
+      } else {
+        "along with all the firm requests, and one way out is to give up"
+      }
+
+      ("no other item fits", " {way_out} {quoted_list(requests)}")
     }
     :unknown_value(_) | :no_item(_) | :not_together => {
       expect answer == :no_item
