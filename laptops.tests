@@ -2,7 +2,7 @@
 import ./attribute { Amount, Attribute, Item }
 import ./catalog { Catalog }
 
-fn laptop(id: Str, price: Amount, weight: Amount, speed: Amount, brand: Str) -> Item {
+pub fn laptop(id: Str, price: Amount, weight: Amount, speed: Amount, brand: Str) -> Item {
   Item { id, values: [:number(price), :number(weight), :number(speed), :label(brand)] }
 }
 

@@ -1,4 +1,5 @@
-import ./laptops
+import ./attribute { Item }
+import ./laptops { laptop }
 import ./session { Session }
 
 fn texts(offers: [Offer]) -> List<Text> { offers.map(offer => "{offer}") }
@@ -36,4 +37,62 @@ test "a step that stays has the same offers as before" {
 test "there are at most max_offers" {
   limit = each(0, 1, 2)
   expect Session.new(laptops.catalog(), "Pro", max_offers: limit).offers().size == limit
+}
+
+fn catalog_of(items: [Item]) -> Catalog { Catalog.new(laptops.catalog().attributes, items) }
+
+test "plainly better items get the second offer, however few make the trade-offs" {
+  start: List<Item> = [laptop("Start", 1000, 2, 50, "Acme")]
+  bargains = List.filled_by(20, i => laptop("Bargain {i}", 800, 1.5, 70, "Acme"))
+  catalog = catalog_of(
+    start + bargains + [
+      laptop("Slow", 900, 2, 40, "Acme"),
+      laptop("Fast", 1200, 2, 60, "Acme"),
+      laptop("Light", 1200, 1.8, 50, "Acme"),
+    ]
+  )
+
+  var session = Session.new(catalog, "Start")
+  offers = session.offers()
+  expect texts(offers) == [
+    "cheaper but slower (1 item)",
+    "cheaper, lighter and faster (20 items)",
+    "lighter but pricier (1 item)",
+  ]
+
+  expect session.ask(offers[1].changes).item.id == "Bargain 0"
+  expect Session.new(catalog, "Start", max_offers: 2).offers() == offers[..2]
+  expect Session.new(catalog, "Start", max_offers: 1).offers() == offers[..1]
+}
+
+fn at_old() -> Session {
+  items = laptops.catalog().items.value + [laptop("Old", 1450, 1.8, 55, "Bolt")]
+  Session.new(catalog_of(items), "Old")
+}
+
+// Plus and Air are plainly better than Old. Work is cheaper and faster too, but heavier.
+test "an offer of just gains may count, and lead to, an item with a catch" {
+  var session = at_old()
+  offers = session.offers()
+  expect texts(offers) == [
+    "lighter but slower (2 items)",
+    "cheaper and faster (3 items)",
+    "faster but pricier, with brand Acme (1 item)",
+  ]
+
+  expect session.ask(offers[1].changes).item.id == "Work"
+}
+
+test "a plainly better item that a request rules out gets no offer" {
+  var session = at_old()
+  expect texts(session.ask([:other_than("brand", "Acme")], firm: true).offers) == [
+    "lighter but slower (2 items)",
+    "cheaper and faster but heavier (1 item)",
+    "lighter but pricier, with brand Crest (1 item)",
+  ]
+}
+
+test "no offer is set aside for plainly better items when the first counts some" {
+  expect texts(Session.new(laptops.catalog(), "Mystery").offers())
+    == ["lighter and faster (6 items)", "lighter and faster, with brand Acme (3 items)"]
 }
