@@ -455,6 +455,29 @@ internal spec fn do_justice_to(
   is_loss(catalog, one) or offers.size > 0
 }
 
+// Whether the item at `to` makes at least two gains from the item at `from`, and no loss.
+internal spec fn is_plainly_better(catalog: Catalog, from: Int, to: Int) -> Bool {
+  any one: Change {
+    any other: Change {
+      one != other
+        and is_gain(catalog, one)
+        and is_gain(catalog, other)
+        and makes(catalog, one, from, to)
+        and makes(catalog, other, from, to)
+    }
+  }
+    and every change: Change {
+      not (is_loss(catalog, change) and makes(catalog, change, from, to))
+    }
+}
+
+// Whether a plainly better item remains and makes these changes, of which there may be none.
+spec fn has_bargain(catalog: Catalog, requests: [Request], changes: [Change], from: Int) -> Bool {
+  any to in 0..catalog.items.size {
+    is_answer(catalog, requests, changes, from, to) and is_plainly_better(catalog, from, to)
+  }
+}
+
 // Whether these are fit to be the offers at `from`: few enough, counted, and there when they're
 // owed.
 internal spec fn are_offers(
@@ -466,6 +489,12 @@ internal spec fn are_offers(
 ) -> Bool {
   offers.size <= limit
     and are_counted(catalog, offers, requests, from)
+    // A buyer who allows two offers always hears of a plainly better item, if one remains.
+    and if limit >= 2 and has_bargain(catalog, requests, [], from) {
+      any at, offer in offers {
+        at < 2 and has_bargain(catalog, requests, offer.changes, from)
+      }
+    }
     and every to in 0..catalog.items.size {
       every one: Change {
         every other: Change {
