@@ -26,6 +26,7 @@ For example, with that ticket's laptops, from Pro: brand Acme (Plus), brand Acme
 18. A step is marked as a repeat exactly when it moved me to an item that I'd seen.
 19. A request that my item satisfied once I'd made it stands until I withdraw that very request, or I'm told that it was dropped.
 20. I'm never told that I have to give up a firm request that I could keep.
+21. If a plainly better item remains and I allow two offers, one of the first two counts such an item. An item is plainly better if it makes at least two gains and no loss.
 
 ## Other rules
 - A request that no item satisfies isn't remembered, so it never costs a later one. Nor is one that firm requests are in the way of.
@@ -43,5 +44,7 @@ For example, with that ticket's laptops, from Pro: brand Acme (Plus), brand Acme
 - The remaining items are the other items that satisfy every standing request, even if that leaves no offers.
 - An offer names only a choice's commonest other label, since allowing more would crowd out offers such as "cheaper".
 - An offer never contains a limit and is never all losses, and no two offers have just the same items.
-- A bundle without both a gain and a loss is offered only when no true trade-off has anything to add.
+- A bundle without both a gain and a loss is offered only when no true trade-off has anything to add, or as the second offer, for plainly better items.
+- An unknown value, another label, or a change in a number that has no better way is neither a gain nor a loss, so an item with one can still be plainly better.
+- Bundles of gains that tie in score and size are compared by their first attribute, then their second, and then their third.
 - Ids, names, words and labels are compared exactly, including their case. A catalog is refused if it repeats an id, an attribute's name or a word.

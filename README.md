@@ -99,7 +99,8 @@ A `Step` has the `item`, its `offers`, the `dropped` requests, and an `explanati
 - **Only the requests that are in the way are dropped.** When a move can't keep them all, the firm requests are kept, and the ordinary ones are taken from newest to oldest. Each is kept if another item satisfies it along with the latest and those kept so far. So one newer request outranks any number of older ordinary ones.
 - **Avoiding a repeat never costs a request.** An item is seen once it has been the current one. With `avoid_repeats`, the requests to keep are settled as usual, and the move is to the most similar unseen item that satisfies them. If all that do were seen, it's to the most similar of those. Seen items still count among the remaining items and in the offers.
 - **Similarity** is a weighted mean of each attribute's gap. For numbers that's their difference as a share of the catalog's range, so one far outlier makes an attribute count for less. For labels it's 0 or 1, and for an unknown value it's 1. Means are compared to twelve places, and a tie goes to the earlier item.
-- **An offer** is two or three changes, counted among the remaining items. Those with both a gain and a loss come first. Each is the bundle that covers the most of the items' changes that earlier offers didn't. For a choice, only the commonest other label is considered, so a bundle with a rarer label is never offered.
+- **An offer** is two or three changes, counted among the remaining items. Apart from the case below, those with both a gain and a loss come first, and each is the bundle that covers the most of the items' changes that earlier offers didn't. For a choice, only the commonest other label is considered, so a bundle with a rarer label is never offered.
+- **Items with no catch get the second offer.** A remaining item is *plainly better* if it makes at least two gains and no loss. If some remain and the first offer counts none of them, the second is two or three gains and nothing else. It's the bundle with the highest score, which is its number of changes times the plainly better items that make them all. A tie goes to fewer changes, and then to earlier attributes. It's counted and taken like any offer, so it may also count, and lead to, an item with a catch: "cheaper and faster" may be heavier.
 
 A step looks at every item, and again for each request that stands, so a step after 400 requests that were all kept took 60 times as long as the first. With 20 attributes, bench/main.stet averaged 2 ms a step for 10,000 items, 35 ms for 100,000, and 1.2 s in 660 MB for a million. At worst, the search for offers grows with the cube of the number of attributes.
 

@@ -4,7 +4,10 @@
 // one at a time, each being the one that describes the most that the ones before it didn't. Ranking
 // by count alone would only ever give pairs, and several that say nearly the same. No two bundles
 // have just the same items, since they'd look like a choice and lead to the same place.
+//
+// The second bundle is chosen another way if the first leaves out all of the plainly better items.
 import bitset { BitSet }
+import ./bargain { bargains_among, best_gains }
 import ./wording { Appeal }
 
 // A buyer can take in "cheaper and smaller but slower" at a glance, and not much more.
@@ -13,9 +16,19 @@ const max_bundle_size = 3
 // A change, and the items that make it.
 internal data Feature { appeal: Appeal, makers: BitSet }
 
-// `members` are positions in the list of features, and `makers` are the `count` items that make all
-// of them. The score is how much it describes that earlier bundles didn't.
-type Bundle { members: List<Size>, makers: BitSet, count: Size, score: Int }
+internal fn Feature.makers_among(self, items: BitSet) -> BitSet {
+  var shared = copy items
+  shared.retain_all(@makers)
+  shared
+}
+
+// `members` are positions in the list of features, and `makers` are the items that make all of
+// them.
+type Bundle { members: List<Size>, makers: BitSet }
+
+// A bundle's `count` is its number of makers, and its `score` is how much it describes that earlier
+// bundles didn't.
+type Ranked { bundle: Bundle, count: Size, score: Int }
 
 // A trade-off has both a gain and a loss. Any other bundle, unless it's all losses, is a fallback.
 internal type Tier = trade_off | fallback
@@ -56,7 +69,8 @@ internal spec fn tier_of(features: [Feature], members: [Size]) -> Tier? {
 }
 
 // Returns bundles of two or three positions in `features`, each of which some item makes in full.
-// Fallbacks only come once no trade-off has anything to add, since they leave out the catch.
+// Apart from the one for bargains, fallbacks only come once no trade-off has anything to add, since
+// they leave out the catch.
 internal fn choose_bundles(features: [Feature], limit: Size) -> List<List<Size>> {
   claim result.size <= limit
   claim every members in result { is_bundle(features, members) }
@@ -78,13 +92,25 @@ internal fn choose_bundles(features: [Feature], limit: Size) -> List<List<Size>>
         tier_of(features, chosen[0].members) == :trade_off
       }
 
-      bundle = Search { features, chosen, undescribed, tier }.run() else break
+      overlooked = if chosen is [first] { bundle_for_bargains(features, first) } else { none }
+      bundle = overlooked else Search { features, chosen, undescribed, tier }.run() else break
       for member in bundle.members { undescribed[member].remove_all(bundle.makers) }
       chosen.push(bundle)
     }
   }
 
   chosen.map(bundle => bundle.members)
+}
+
+// Returns a bundle of just gains, if there are bargains and the first bundle counts none of them.
+fn bundle_for_bargains(features: [Feature], first: Bundle) -> Bundle? {
+  bargains = bargains_among(features)
+  if bargains.is_empty() or first.makers.has_any(bargains) { return none }
+
+  members = try best_gains(features, bargains)
+  var makers = copy features[members[0]].makers
+  for member in members { makers.retain_all(features[member].makers) }
+  Bundle { members, makers }
 }
 
 // A depth-first search for the next bundle.
@@ -95,12 +121,12 @@ type Search {
   undescribed: [BitSet],
   tier: Tier,
   members: List<Size> = [],
-  best: Bundle? = none,
+  best: Ranked? = none,
 }
   claim @undescribed.size == @features.size
   claim every member in @members { member < @features.size }
   claim if @best is some(best) {
-    is_bundle(@features, best.members) and tier_of(@features, best.members) == @tier
+    is_bundle(@features, best.bundle.members) and tier_of(@features, best.bundle.members) == @tier
   }
 
 spec fn is_undescribed(features: [Feature], undescribed: [BitSet]) -> Bool {
@@ -134,7 +160,7 @@ fn Search.run(take self) -> Bundle? {
     @extend(copy @features[first].makers, max_bundle_size - 1)
   }
 
-  @best
+  @best?.bundle
 }
 
 // How many more features a bundle may take.
@@ -193,8 +219,7 @@ fn Search.consider(edit self, makers: BitSet, room: Room) {
   if @best is some(best) and count * max_bundle_size < best.score { return }
   if not makers.has_any(last.makers) { return }
 
-  var shared = copy makers
-  shared.retain_all(last.makers)
+  shared = last.makers_among(makers)
 
   // So the item that the two sets have in common makes the whole bundle.
   prove every item: Int {
@@ -205,7 +230,7 @@ fn Search.consider(edit self, makers: BitSet, room: Room) {
     score = @members.sum(member => shared.count_shared(@undescribed[member]))
     is_better = if @best is some(best) { (score, count) > (best.score, best.count) } else { true }
     if is_better and @is_news(shared) {
-      @best = Bundle { members: @members, makers: shared, count, score }
+      @best = Ranked { bundle: Bundle { members: @members, makers: shared }, count, score }
     }
   }
 

@@ -239,6 +239,31 @@ fn Model.rank(self, changes: [Change], earlier: [Offer]) -> (Bool, Int, Int)? {
   (appeals.has(1) and appeals.has(-1), news, makers.size)
 }
 
+// Counts the remaining items that make these changes, at least two gains in all, and no loss.
+fn Model.count_plainly_better(self, changes: [Change]) -> Int {
+  @makers(changes).count(i => {
+    verdicts = List.filled_by(@world.columns.size, column => {
+      if @world.columns[column].is_choice { return 0 }
+      (@world.trend("{column}", @current, i) else 0) * @world.columns[column].better
+    })
+
+    verdicts.count(verdict => verdict == 1) >= 2 and not verdicts.has(-1)
+  })
+}
+
+// Returns the bundle of gains that has to follow these offers, if there is one.
+fn Model.owed_gains(self, earlier: [Offer]) -> List<Change>? {
+  [first] = earlier else return none
+  if @count_plainly_better([]) == 0 or @count_plainly_better(first.changes) > 0 { return none }
+
+  @bundles()
+    .filter(changes => changes.all(change => @world.appeal(change) == 1))
+    .min_by(changes => {
+      score = changes.size * @count_plainly_better(changes)
+      (-score, changes.size, changes.map(change => column_of(change.attribute())))
+    })
+}
+
 fn read_amount(text: Str) -> Amount {
   expect not (text.contains(".") and text.ends_with("0"))
   Amount.read(text) else panic("a buyer couldn't read this amount")
@@ -369,7 +394,11 @@ fn Model.check_offers(self, offers: [Offer]) {
       == "{offer.text} ({offer.count} {if offer.count == 1 { "item" } else { "items" }})"
     rank = @rank(offer.changes, offers[..at])
     expect rank is not none
-      and rank == bundles.filter_map(other => @rank(other, offers[..at])).max()
+    if @owed_gains(offers[..at]) is some(gains) {
+      expect offer.changes == gains
+    } else {
+      expect rank == bundles.filter_map(other => @rank(other, offers[..at])).max()
+    }
   }
 
   if offers.size < @max_offers { expect bundles.all(bundle => @rank(bundle, offers) is none) }
@@ -456,6 +485,21 @@ test "a walk agrees with the model" (seed: u64, size: SmallSize, width: Width, l
 test "so does one with plenty to offer" (seed: u64) { walk(seed, 20, 5, 6) }
 
 test "so does one through more items than fit in a word of bits" { walk(each(1, 2, 3), 150, 4, 3) }
+
+// In the walks, few items are plainly better in enough ways for bundles of gains to tie.
+test "so do the offers from each item, when most numbers have a better way" (seed: u64) {
+  var rng = random.new(seed), world = random_world(edit rng, 16, 6)
+  for edit column in world.columns[1..] {
+    column.is_choice = false
+    column.better = 2 * rng.below(2) - 1
+  }
+
+  catalog = world.catalog()
+  for current in 0..world.rows.size {
+    model = Model { world, max_offers: 3, avoid_repeats: false, current }
+    model.check_offers(Session.new(catalog, "{current}").offers())
+  }
+}
 
 test "a distance is the model's, to the nearest trillionth" (seed: u64, width: Width) {
   var rng = random.new(seed)
