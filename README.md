@@ -141,6 +141,7 @@ These hold for every catalog and every series of requests, firm or ordinary, and
 - There are at most `max_offers`. Each is two or three changes that aren't all losses, with no limit among them, and its count is exactly how many remaining items make them, which is never zero.
 - `ask` accepts any current offer, as a firm request or an ordinary one, moves to an item that makes its changes, and drops nothing.
 - Unless `max_offers` is 0, there's an offer whenever a remaining item is lower or higher in two numbers and isn't worse in both. If one is better in one number and worse in another, the first offer has both a gain and a loss.
+- If a plainly better item remains and `max_offers` is at least 2, one of the first two offers counts such an item. Which bundle that is, is only tested.
 
 **Words**
 - The `text` of an offer or a request, standing or dropped, is the words for just its changes, with the losses after any "but". A request's also names the item where it was made.

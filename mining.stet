@@ -7,7 +7,7 @@
 //
 // The second bundle is chosen another way if the first leaves out all of the plainly better items.
 import bitset { BitSet }
-import ./bargain { bargains_among, best_gains }
+import ./bargain { bargains_among, best_gains, counts_bargain, has_bargain }
 import ./wording { Appeal }
 
 // A buyer can take in "cheaper and smaller but slower" at a glance, and not much more.
@@ -17,6 +17,8 @@ const max_bundle_size = 3
 internal data Feature { appeal: Appeal, makers: BitSet }
 
 internal fn Feature.makers_among(self, items: BitSet) -> BitSet {
+  claim every item: Int { result.has(item) == (items.has(item) and @makers.has(item)) }
+
   var shared = copy items
   shared.retain_all(@makers)
   shared
@@ -38,6 +40,12 @@ internal spec fn is_bundle(features: [Feature], members: [Size]) -> Bool {
   2 <= members.size <= 3
     and any item: Int { all_made(features, members, item) }
     and (has_appeal(features, members, :gain) or has_appeal(features, members, :neutral))
+}
+
+spec fn Bundle.is_of(self, features: [Feature]) -> Bool {
+  is_bundle(features, @members) and every item: Int {
+    if @makers.has(item) { all_made(features, @members, item) }
+  }
 }
 
 internal spec fn all_made(features: [Feature], members: [Size], item: Int) -> Bool {
@@ -79,14 +87,26 @@ internal fn choose_bundles(features: [Feature], limit: Size) -> List<List<Size>>
     not result.is_empty() and tier_of(features, result[0]) == :trade_off
   }
 
+  claim if limit >= 2 and has_bargain(features) {
+    any at, members in result { at < 2 and counts_bargain(features, members) }
+  }
+
   var chosen = List<Bundle>(), undescribed = features.map(feature => feature.makers)
   for at, tier in Tier.all {
     invariant if limit > 0 and at > 0 and has_pair(features, :trade_off) { not chosen.is_empty() }
     invariant if limit > 0 and at > 1 and has_pair(features, :fallback) { not chosen.is_empty() }
+    invariant if limit >= 2 and has_bargain(features) and not chosen.is_empty() {
+      counts_bargain(features, chosen[0].members)
+        or (chosen.size >= 2 and counts_bargain(features, chosen[1].members))
+    }
 
     while chosen.size < limit {
       // Each search returns a bundle, and the first has nothing to steer clear of.
-      invariant every bundle in chosen { is_bundle(features, bundle.members) }
+      invariant every bundle in chosen { bundle.is_of(features) }
+      invariant if has_bargain(features) and chosen.size >= 2 {
+        counts_bargain(features, chosen[0].members) or counts_bargain(features, chosen[1].members)
+      }
+
       invariant if chosen.is_empty() { is_undescribed(features, undescribed) }
       invariant if not chosen.is_empty() and has_pair(features, :trade_off) {
         tier_of(features, chosen[0].members) == :trade_off
@@ -104,12 +124,26 @@ internal fn choose_bundles(features: [Feature], limit: Size) -> List<List<Size>>
 
 // Returns a bundle of just gains, if there are bargains and the first bundle counts none of them.
 fn bundle_for_bargains(features: [Feature], first: Bundle) -> Bundle? {
+  proved require first.is_of(features)
+  claim if result is some(bundle) {
+    bundle.is_of(features) and counts_bargain(features, bundle.members)
+  } else {
+    not has_bargain(features) or counts_bargain(features, first.members)
+  }
+
   bargains = bargains_among(features)
   if bargains.is_empty() or first.makers.has_any(bargains) { return none }
 
   members = try best_gains(features, bargains)
   var makers = copy features[members[0]].makers
-  for member in members { makers.retain_all(features[member].makers) }
+  for at, member in members {
+    invariant every item: Int {
+      if makers.has(item) { all_made(features, members[..at], item) }
+    }
+
+    makers.retain_all(features[member].makers)
+  }
+
   Bundle { members, makers }
 }
 
@@ -126,7 +160,7 @@ type Search {
   claim @undescribed.size == @features.size
   claim every member in @members { member < @features.size }
   claim if @best is some(best) {
-    is_bundle(@features, best.bundle.members) and tier_of(@features, best.bundle.members) == @tier
+    best.bundle.is_of(@features) and tier_of(@features, best.bundle.members) == @tier
   }
 
 spec fn is_undescribed(features: [Feature], undescribed: [BitSet]) -> Bool {
@@ -142,7 +176,7 @@ spec fn Search.is_first(self) -> Bool {
 // Of bundles that score the same, this returns the commonest, and then the one that's tried first.
 fn Search.run(take self) -> Bundle? {
   claim if result is some(bundle) {
-    is_bundle(old @features, bundle.members) and tier_of(old @features, bundle.members) == old @tier
+    bundle.is_of(old @features) and tier_of(old @features, bundle.members) == old @tier
   }
 
   claim if (old self).is_first() and has_pair(old @features, old @tier) { result is not none }

@@ -1,11 +1,14 @@
 // The trade-offs that the remaining items make, compared with the current one.
 import bitset { BitSet }
 import ./attribute { Attribute }
+import ./bargain { counts_bargain, has_bargain, is_bargain }
 import ./catalog { Catalog }
 import ./change { Change, makes_in, narrow }
 import ./mining { Feature, all_made, choose_bundles, has_pair, is_pair, tier_of }
 import ./phrases { phrase }
-import ./rules { are_in, do_justice_to, is_gain, is_loss, is_offerable, makes, satisfies, suits }
+import ./rules {
+  are_in, do_justice_to, is_gain, is_loss, is_offerable, is_plainly_better, makes, satisfies, suits,
+}
 import ./wording { appeal, describe }
 
 // `count` is how many of the remaining items make all of the changes. To take an offer, ask for its
@@ -70,14 +73,32 @@ internal fn offers_among(
     }
   }
 
+  claim if limit >= 2 and any to in remaining { is_plainly_better(catalog, from, to) } {
+    any at, offer in result {
+      at < 2 and has_plainly_better(catalog, offer.changes, remaining, from)
+    }
+  }
+
   if limit == 0 { return [] }
 
   parts = possible_parts(catalog, remaining, from)
   features = features_of(catalog, parts, remaining, from)
+  prove every index, to in remaining {
+    is_bargain(features, index) == is_plainly_better(catalog, from, to)
+  } by {
+    bargain_is_seen(catalog, parts, features, remaining, from, index)
+  }
+
   var offers = List<Offer>()
   bundles = choose_bundles(features, limit)
   for at, bundle in bundles {
     invariant offers.size == at
+    invariant every i, offer in offers {
+      if counts_bargain(features, bundles[i]) {
+        has_plainly_better(catalog, offer.changes, remaining, from)
+      }
+    }
+
     invariant if at > 0 and tier_of(features, bundles[0]) == :trade_off {
       any change in offers[0].changes { is_gain(catalog, change) }
         and any change in offers[0].changes { is_loss(catalog, change) }
@@ -141,6 +162,44 @@ proof fn pair_is_seen(
   }
 }
 
+// The miner's bargains are just the plainly better items.
+proof fn bargain_is_seen(
+  catalog: Catalog,
+  parts: [Part],
+  features: [Feature],
+  remaining: [Size],
+  from: Size,
+  index: Int,
+) {
+  require are_features(features, catalog, parts, remaining, from)
+  require has_every_number(catalog.attributes, parts) and has_no_repeat(parts)
+  require 0 <= index < remaining.size
+  claim is_bargain(features, index) == is_plainly_better(catalog, from, remaining[index])
+
+  prove every change: Change {
+    if is_gain(catalog, change) or is_loss(catalog, change) {
+      any part in parts { part.change == change }
+    }
+  }
+}
+
+spec fn has_plainly_better(
+  catalog: Catalog,
+  changes: [Change],
+  remaining: [Size],
+  from: Int,
+) -> Bool {
+  any to in remaining {
+    is_plainly_better(catalog, from, to) and satisfies(catalog, changes, from, to)
+  }
+}
+
+spec fn has_no_repeat(parts: [Part]) -> Bool {
+  every i, part in parts {
+    every j in 0..i { parts[j].change != part.change }
+  }
+}
+
 spec fn has_every_number(attributes: [Attribute], parts: [Part]) -> Bool {
   every attribute in attributes {
     if attribute.kind is :number(_) {
@@ -171,11 +230,12 @@ fn possible_parts(catalog: Catalog, remaining: [Size], from: Size) -> List<Part>
     part.is_of(catalog) and not makes(catalog, part.change, from, from)
   }
 
-  claim has_every_number(catalog.attributes, result)
+  claim has_every_number(catalog.attributes, result) and has_no_repeat(result)
 
   var parts = List<Part>()
   for column, attribute in catalog.attributes {
     invariant has_every_number(catalog.attributes[..column], parts)
+    invariant has_no_repeat(parts) and every part in parts { part.column < column }
 
     if attribute.kind is :number(_) {
       parts.push(Part { column, change: :lower(attribute.name) })
