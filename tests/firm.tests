@@ -226,3 +226,33 @@ test "a request that stands twice is in the way twice" {
   for budget in budgets { _ = session.withdraw(budget) }
   expect_move(session.say("faster"), "Plus")
 }
+
+test "withdrawing an old budget again doesn't remove the same one that was set since" {
+  var session = at("Work")
+  _ = session.ask([:at_most("price", 1000)], firm: true)
+  first = session.requests[0]
+  _ = session.withdraw(first)
+  _ = session.ask([:at_most("price", 1000)], firm: true)
+  second = session.requests[0]
+
+  expect session.withdraw(first) fails :not_standing("price at most 1000 (from Work)")
+  expect session.requests == [second]
+  why = `no other item fits "faster" without giving up "price at most 1000 (from Work)"`
+  expect_stay(session.say("faster"), "Work", why)
+
+  var duplicate = copy session
+  _ = session.withdraw(second)
+  _ = duplicate.withdraw(second)
+  expect session.requests.is_empty() and duplicate.requests.is_empty()
+}
+
+test "nor does withdrawing a request that was dropped" {
+  var session = at("Pro")
+  expect_move(session.say("cheaper"), "Plus")
+  step = session.say("faster")
+  expect_move(step, "Pro", ["cheaper (from Pro)"])
+  expect_move(session.say("cheaper"), "Plus", ["faster (from Plus)"])
+
+  expect session.withdraw(step.dropped[0]) fails :not_standing("cheaper (from Pro)")
+  expect texts(session.requests) == ["cheaper (from Pro)"]
+}
