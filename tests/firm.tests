@@ -1,5 +1,6 @@
 // Firm requests, and withdrawing a request, as a caller sees them.
 import critique { Change, Request, Session, Step }
+import random
 import ../laptops
 
 fn at(id: Str) -> Session { Session.new(laptops.catalog(), id) }
@@ -255,4 +256,33 @@ test "nor does withdrawing a request that was dropped" {
 
   expect session.withdraw(step.dropped[0]) fails :not_standing("cheaper (from Pro)")
   expect texts(session.requests) == ["cheaper (from Pro)"]
+}
+
+// There are few things to ask for, so the same one is often asked for again at the same item.
+test "no request that has ended can ever be withdrawn, and each of the others can" (seed: u64) {
+  wishes: List<Change> = [
+    :at_most("price", 1000),
+    :lower("price"),
+    :higher("speed"),
+    :to("brand", "Crest"),
+  ]
+  var rng = random.new(seed), session = at("Work"), ended = List<Request>()
+  for _ in 0..20 {
+    if not session.requests.is_empty() and rng.below(3) == 0 {
+      request = session.requests[rng.below(session.requests.size)]
+      ended.push(request)
+      _ = session.withdraw(request)
+    } else {
+      ended.extend(session.ask([wishes[rng.below(wishes.size)]], firm: rng.below(3) == 0).dropped)
+    }
+
+    before = copy session
+    for request in ended { expect session.withdraw(request) fails :not_standing(_) }
+    expect session.requests == before.requests and session.position == before.position
+    for at, request in session.requests {
+      var duplicate = copy session
+      _ = duplicate.withdraw(request)
+      expect duplicate.requests == session.requests[..at] + session.requests[at + 1..]
+    }
+  }
 }
