@@ -33,7 +33,7 @@ For example, with that ticket's laptops, from Pro: brand Acme (Plus), brand Acme
 - A firm request that the current item satisfies always stands, and the item stays.
 - So does an ordinary one that only the current item satisfies. Nothing then remains, and the explanation doesn't mention the earlier requests, even if there are some.
 - The firm requests in the way are those that would be dropped if only they stood, and were ordinary. They're given oldest first.
-- A request that's made twice stands twice, and each is withdrawn by itself.
+- A request that's made twice stands twice, and each is withdrawn by itself. Once one is withdrawn or dropped, withdrawing it fails and changes nothing, even if the same thing was asked for since.
 - A request of several changes is kept or dropped whole. A dropped request never comes back by itself.
 - An ordinary request that the current item satisfies, such as `:to` its own brand, still moves to another item if that costs no earlier request. If it would cost one, the item stays, and the request stands with the others.
 - An item is seen once it has been the current item, including the first. Withdrawing a request doesn't make it unseen. A copy of a session has seen what the original had, and then keeps its own record.

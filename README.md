@@ -87,7 +87,7 @@ demo/main.stet shops for a laptop in a CSV file. Build it with `stet build demo/
 | `session.ask([:at_most("price", 1000)])` | Sets a limit, alone or with other changes. The other limits are `:at_least` and `:other_than("brand", "Acme")`. |
 | `session.ask(offer.changes)` | Takes an offer. |
 | `session.ask(changes, firm: true)`, `.say(word, firm: true)` | Makes a firm request, which is never dropped. It stands with the others, with `is_firm` set. |
-| `session.withdraw(request)` | Withdraws one request, taken from `session.requests` or an explanation, and returns the offers as they now are. The item stays. |
+| `session.withdraw(request)` | Withdraws one request, taken from `session.requests` or an explanation, and returns the offers as they now are. The item stays. It fails with `:not_standing` for one that was already withdrawn or dropped, even if the same thing was asked for since. |
 | `session.item()`, `.offers()`, `.requests`, `.remaining()` | Return the current item, its offers, the requests that stand, and the positions in `catalog.items` of the other items that satisfy them. |
 
 A `Step` has the `item`, its `offers`, the `dropped` requests, and an `explanation` if the item stayed. The last three print as English, and have fields for wording them yourself. Its `is_repeat` is true if it moved to an item that was already seen. Only a caller's mistake, such as an unknown attribute, fails. A negative `weight` or `min_change` doesn't fit its type and panics in the caller, so check one that comes from outside with `Weight.of` or `Margin.of`.
@@ -96,6 +96,7 @@ A `Step` has the `item`, its `offers`, the `dropped` requests, and an `explanati
 - **A request is measured from the item where it was made.** "Cheaper" at a $900 item goes on meaning "under $900" until it's dropped.
 - **A limit is exact and inclusive,** whatever the attribute's `min_change` or the current item's value. An unknown value never satisfies one.
 - **The item stays rather than break a firm request.** The reason is then `:firm_in_the_way(requests)`, and withdrawing those lets the same request move it. The words are "no other item fits … without giving up …" if each of those has to go, and otherwise "… along with all the firm requests, and one way out is to give up …". A firm request that the current item satisfies stands with no move, and the reason is `:firm_and_met`.
+- **A withdrawal names one request, and not its words.** One that stood when a session was copied can be withdrawn in each copy. But requests that are made afterwards in different copies, or in separate sessions, may not be told apart. So after an undo, withdrawing a request that was undone may remove the same one made again.
 - **Only the requests that are in the way are dropped.** When a move can't keep them all, the firm requests are kept, and the ordinary ones are taken from newest to oldest. Each is kept if another item satisfies it along with the latest and those kept so far. So one newer request outranks any number of older ordinary ones.
 - **Avoiding a repeat never costs a request.** An item is seen once it has been the current one. With `avoid_repeats`, the requests to keep are settled as usual, and the move is to the most similar unseen item that satisfies them. If all that do were seen, it's to the most similar of those. Seen items still count among the remaining items and in the offers.
 - **Similarity** is a weighted mean of each attribute's gap. For numbers that's their difference as a share of the catalog's range, so one far outlier makes an attribute count for less. For labels it's 0 or 1, and for an unknown value it's 1. Means are compared to twelve places, and a tie goes to the earlier item.
@@ -131,6 +132,7 @@ These hold for every catalog and every series of requests, firm or ordinary, and
 - When firm requests are in the way, withdrawing all of the ones that are named lets the same request move the item.
 - They're named oldest first, and picked as dropped requests are, so newer firm requests are kept before older ones. That makes them one way out, and not always the only one.
 - `withdraw` removes just the request that it's given, even if the same one was made twice. The item stays, the others keep their order, and its offers keep the promises below. It fails exactly when the request doesn't stand, and then changes nothing.
+- A request that was withdrawn or dropped never stands again in that session, whatever is asked for later. So withdrawing it always fails.
 
 **Repeats**
 - At first only the starting item is seen. Each step adds just its own item, and `withdraw` changes nothing that's seen.

@@ -14,8 +14,8 @@ pub data Request {
   text: Text,
   // A firm request is never dropped.
   is_firm: Bool = false,
-  // The same request may stand more than once. This tells those apart, so that any one of them can
-  // be withdrawn.
+  // The same thing may be asked for more than once. A session never gives out this number twice, so
+  // a withdrawal names just one of them, even after that one has ended.
   repeat: Size = 0,
 }
 
@@ -49,18 +49,18 @@ RequestError is Shown {
 
 internal fn Request.new(
   catalog: Catalog,
-  standing: [Request],
   changes: [Change],
   from: Size,
   is_firm: Bool,
+  repeat: Size,
 ) -> Request fails RequestError {
   proved require from < catalog.items.size
   claim succeeds == is_askable(catalog, changes)
-  claim if succeeds { not standing.has(result) }
   claim if succeeds {
     result.changes == changes
       and result.from == from
       and result.is_firm == is_firm
+      and result.repeat == repeat
       and is_request(catalog, result)
   }
 
@@ -77,23 +77,7 @@ internal fn Request.new(
   }
 
   text = "{describe(catalog, changes)} (from {catalog.items[from].id})"
-  repeats = standing.filter(request => request.text == text).map(request => request.repeat)
-  Request { changes, from, text, is_firm, repeat: least_unused(repeats) }
-}
-
-// Unlike a counter, this can't overflow however long a session goes on.
-fn least_unused(numbers: [Size]) -> Size {
-  claim not numbers.has(result)
-
-  sorted = numbers.sorted()
-  var least = 0
-  for at, number in sorted {
-    invariant least <= at and not sorted[..at].has(least)
-
-    if number == least { least += 1 }
-  }
-
-  least
+  Request { changes, from, text, is_firm, repeat }
 }
 
 internal fn Request.is_met_by(self, catalog: Catalog, position: Size) -> Bool {

@@ -22,12 +22,16 @@ pub type Session {
   pub readonly avoid_repeats: Bool,
   // The position of every item that has been the current one.
   internal readonly seen: Set<Size>,
+  // The `repeat` of every request that has stood. The next is this list's size, which unlike a
+  // counter can't overflow.
+  issued: List<Size> = [],
 }
   claim @position < @catalog.items.size
   claim every request in @requests { is_request(@catalog, request) }
   claim honors(@catalog, @requests, @position)
   claim are_distinct(@requests)
   claim @seen.has(@position)
+  claim every request in @requests { request.repeat < @issued.size }
 
   // A buyer never loses a firm request, unless they withdraw it.
   claim every pub method except [withdraw] {
@@ -35,6 +39,20 @@ pub type Session {
       if request.is_firm { @requests.has(request) }
     }
   }
+
+  // A request that was withdrawn or dropped never stands again, so withdrawing it always fails.
+  claim every pub method {
+    every request: Request {
+      was_standing = (old @requests).has(request)
+      if (old self).has_ended(request) or (was_standing and not @requests.has(request)) {
+        @has_ended(request)
+      }
+    }
+  }
+
+spec fn Session.has_ended(self, request: Request) -> Bool {
+  request.repeat < @issued.size and not @requests.has(request)
+}
 
 pub data Step {
   item: Item,
@@ -120,17 +138,17 @@ pub fn Session.ask(edit self, changes: [Change], firm: Bool = false) -> Step fai
     identical(self, old self)
   }
 
-  latest = Request.new(@catalog, @requests, changes, @position, firm)
+  latest = Request.new(@catalog, changes, @position, firm, repeat: @issued.size)
   is_met = latest.is_met_by(@catalog, @position)
   if firm and is_met {
-    @requests.push(latest)
+    @record(latest)
     return @stay(latest.explain_firm_and_met(@catalog))
   }
 
   candidates = narrow(@catalog, @others(), changes, @position)
   if candidates.is_empty() {
     if not is_met { return @stay(latest.explain(@catalog, @others())) }
-    @requests.push(latest)
+    @record(latest)
     return @stay(latest.explain_already_fits(@catalog, others_fit: false))
   }
 
@@ -148,7 +166,7 @@ pub fn Session.ask(edit self, changes: [Change], firm: Bool = false) -> Step fai
       not is_answer(@catalog, @requests, changes, @position, to)
     }
 
-    @requests.push(latest)
+    @record(latest)
     return @stay(latest.explain_already_fits(@catalog, others_fit: true))
   }
 
@@ -160,10 +178,19 @@ pub fn Session.ask(edit self, changes: [Change], firm: Bool = false) -> Step fai
   next = @choose(honoring)
   proof sifting_is_fair(self, changes, allowed, dropped, honoring, next)
   keep_met(@catalog, edit @requests, next)
-  @requests.push(latest)
   @position = next
   is_repeat = not @seen.add(next)
+  @record(latest)
   Step { item: @item(), dropped, offers: @offers(), is_repeat }
+}
+
+// Makes a new request stand, after the earlier ones.
+fn Session.record(edit self, request: Request) {
+  proved require is_request(@catalog, request) and meets(@catalog, request, @position)
+  proved require request.repeat == @issued.size
+
+  @requests.push(request)
+  @issued.push(request.repeat)
 }
 
 // Picks where to move. The requests to keep are settled before this, so that avoiding a repeat
@@ -191,7 +218,8 @@ fn Session.stay(self, take explanation: Explanation) -> Step {
 }
 
 // Withdraws one request that stands, such as one that an explanation gave as in the way, and
-// returns the offers as they now are. The item stays.
+// returns the offers as they now are. The item stays. This fails for a request that was already
+// withdrawn or dropped, even if the same thing has been asked for since.
 pub fn Session.withdraw(edit self, request: Request) -> List<Offer> fails RequestError {
   claim terminates
   claim succeeds == (old @requests).has(request)
