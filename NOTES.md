@@ -1,9 +1,7 @@
 # Notes
 
 ## Open questions about the spec
-**Should avoiding a repeat ever cost a buyer an earlier request?** For now it never does. The ticket "Show me one that I haven't seen" sends a buyer back once they've seen "every other item that satisfies the request". But the unseen ones may all break an earlier request that a seen one keeps. Moving to one of those would break rule 4, and may break 3, 5, 9 or 13. The ticket doesn't name those rules, and SPEC.md drops requests "only when nothing satisfies them all". So they win, and rule 17 says when a new item "would do".
-
-For example, with that ticket's laptops, from Pro: brand Acme (Plus), brand Acme again (Air), and then faster. That goes back to Plus. Work is faster than Air and unseen, but it isn't an Acme.
+None.
 
 ## Rules that must always hold
 1. The item that I'm moved to satisfies what I just asked for.

@@ -95,6 +95,8 @@ A `Step` has the `item`, its `offers`, the `dropped` requests, and an `explanati
 ## How it decides
 - **A request is measured from the item where it was made.** "Cheaper" at a $900 item goes on meaning "under $900" until it's dropped.
 - **A limit is exact and inclusive,** whatever the attribute's `min_change` or the current item's value. An unknown value never satisfies one.
+- **Labels match exactly,** including their case, and one that no item has is accepted. So `:other_than("brand", "acme")` doesn't rule out an Acme, and nothing fits `:to("brand", "acme")`.
+- **A request that only the current item satisfies stands.** The item stays, with the reason `:already_fits`. Nothing then remains, so there are no offers until it's dropped or withdrawn.
 - **The item stays rather than break a firm request.** The reason is then `:firm_in_the_way(requests)`, and withdrawing those lets the same request move it. The words are "no other item fits … without giving up …" if each of those has to go, and otherwise "… along with all the firm requests, and one way out is to give up …". A firm request that the current item satisfies stands with no move, and the reason is `:firm_and_met`.
 - **A withdrawal names one request, and not its words.** One that stood when a session was copied can be withdrawn in each copy. But requests that are made afterwards in different copies, or in separate sessions, may not be told apart. So after an undo, withdrawing a request that was undone may remove the same one made again.
 - **Only the requests that are in the way are dropped.** When a move can't keep them all, the firm requests are kept, and the ordinary ones are taken from newest to oldest. Each is kept if another item satisfies it along with the latest and those kept so far. So one newer request outranks any number of older ordinary ones.
@@ -103,7 +105,7 @@ A `Step` has the `item`, its `offers`, the `dropped` requests, and an `explanati
 - **An offer** is two or three changes, counted among the remaining items. Apart from the case below, those with both a gain and a loss come first, and each is the bundle that covers the most of the items' changes that earlier offers didn't. For a choice, only the commonest other label is considered, so a bundle with a rarer label is never offered.
 - **Items with no catch get the second offer.** A remaining item is *plainly better* if it makes at least two gains and no loss. If some remain and the first offer counts none of them, the second is two or three gains and nothing else. It's the bundle with the highest score, which is its number of changes times the plainly better items that make them all. A tie goes to fewer changes, and then to earlier attributes. It's counted and taken like any offer, so it may also count, and lead to, an item with a catch: "cheaper and faster" may be heavier.
 
-A step looks at every item, and again for each request that stands, so a step after 400 requests that were all kept took 60 times as long as the first. With 20 attributes, bench/main.stet averaged 2 ms a step for 10,000 items, 35 ms for 100,000, and 1.2 s in 660 MB for a million. At worst, the search for offers grows with the cube of the number of attributes.
+A step looks at every item, and again for each request that stands, so a step after 400 requests that were all kept took 60 times as long as the first. A session also keeps 8 bytes for each request that has ever stood. With 20 attributes, bench/main.stet averaged 2 ms a step for 10,000 items, 35 ms for 100,000, and 1.2 s in 660 MB for a million. At worst, the search for offers grows with the cube of the number of attributes, so offers can take tens of seconds with hundreds of attributes. From an item in the middle of 100,000 with 300 attributes, they took about 40 s.
 
 ## What's proved
 These hold for every catalog and every series of requests, firm or ordinary, and withdrawals, whether or not the session avoids repeats. The claims' terms are defined in rules.stet, similarity.stet and phrases.stet, apart from the code.
@@ -118,7 +120,7 @@ These hold for every catalog and every series of requests, firm or ordinary, and
   2. No item satisfies it, not even the current one. The request isn't remembered.
   3. Only the current item satisfies it along with all the earlier requests. It's added to those.
   4. Every item that satisfies it breaks a firm request. As in case 2, it isn't remembered, even if it's firm itself.
-- A request that the buyer's item satisfies once it's made always stands, whether or not the item moved. At each later step it either still stands or is reported as dropped.
+- A request that the buyer's item satisfies once it's made always stands, whether or not the item moved. It goes on standing until it's withdrawn or reported as dropped.
 - `ask` fails exactly when a request is empty, names an unknown attribute or doesn't suit the attribute's kind, and then it changes nothing.
 - `say` keeps every promise of `ask`, for the change that its word stands for. So "cheaper" never moves to an item that costs as much, or has no price. It fails exactly when no attribute has that word, and then changes nothing.
 - No request is dropped while any item, including the current one, satisfies them all.
@@ -143,7 +145,7 @@ These hold for every catalog and every series of requests, firm or ordinary, and
 - There are at most `max_offers`. Each is two or three changes that aren't all losses, with no limit among them, and its count is exactly how many remaining items make them, which is never zero.
 - `ask` accepts any current offer, as a firm request or an ordinary one, moves to an item that makes its changes, and drops nothing.
 - Unless `max_offers` is 0, there's an offer whenever a remaining item is lower or higher in two numbers and isn't worse in both. If one is better in one number and worse in another, the first offer has both a gain and a loss.
-- If a plainly better item remains and `max_offers` is at least 2, one of the first two offers counts such an item. Which bundle that is, is only tested.
+- If a plainly better item remains and `max_offers` is at least 2, one of the first two offers counts such an item.
 
 **Words**
 - The `text` of an offer or a request, standing or dropped, is the words for just its changes, with the losses after any "but". A request's also names the item where it was made.
@@ -155,7 +157,7 @@ These hold for every catalog and every series of requests, firm or ordinary, and
 - No call panics, unless it runs out of memory or `catalog.distance` is given a position that isn't in the catalog. `Catalog.new`, `ask`, `say`, `withdraw` and `offers` always finish.
 
 ## What's only tested
-- Against a slow model, on random walks through catalogs of up to six attributes of either kind: which bundles are offered and in what order, beyond the above; which label an offer names, and that one is offered at all; that no two offers have the same items; and how an offer, a request or an explanation prints, including an offer's "(12 items)" and the digits of a limit's amount.
+- Against a slow model, on random walks through catalogs of up to six attributes of either kind: which bundles are offered and in what order, beyond the above, including that the offer for plainly better items is the bundle of gains that scores highest; which label an offer names, and that one is offered at all; that no two offers have the same items; and how an offer, a request or an explanation prints, including an offer's "(12 items)" and the digits of a limit's amount.
 - By examples: which error a refused call gives, and its message; and that two items which are both exactly half way between two trillionths get the same distance.
 
 Speed and memory were only measured, and the demo and the benchmark have no proofs.
