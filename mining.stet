@@ -134,7 +134,7 @@ fn bundle_for_bargains(features: [Feature], first: Bundle) -> Bundle? {
   bargains = bargains_among(features)
   if bargains.is_empty() or first.makers.has_any(bargains) { return none }
 
-  members = try best_gains(features, bargains)
+  members = best_gains(features, bargains) else panic("a bargain makes two gains")
   var makers = copy features[members[0]].makers
   for at, member in members {
     invariant every item: Int {
