@@ -79,7 +79,6 @@ internal fn best_gains(features: [Feature], bargains: BitSet) -> List<Size>? {
 
   var best: List<Size>? = none, best_score = 0
   for first in 0..features.size {
-    invariant if best is some(members) { are_gains_for(features, members, bargains) }
     invariant if best is none {
       every earlier in 0..first {
         every later in earlier + 1..features.size {

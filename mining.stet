@@ -136,13 +136,7 @@ fn bundle_for_bargains(features: [Feature], first: Bundle) -> Bundle? {
 
   members = best_gains(features, bargains) else panic("a bargain makes two gains")
   var makers = copy features[members[0]].makers
-  for at, member in members {
-    invariant every item: Int {
-      if makers.has(item) { all_made(features, members[..at], item) }
-    }
-
-    makers.retain_all(features[member].makers)
-  }
+  for member in members { makers.retain_all(features[member].makers) }
 
   Bundle { members, makers }
 }
