@@ -1,34 +1,14 @@
 // Firm requests, and withdrawing a request, as a caller sees them.
-import critique { Change, Request, Session, Step }
+import critique { Change, Request, Session }
 import random
-import ../laptops
-
-fn at(id: Str) -> Session { Session.new(laptops.catalog(), id) }
-fn texts(requests: [Request]) -> List<Text> { requests.map(request => "{request}") }
-
-fn remaining_ids(session: Session) -> List<Text> {
-  session.remaining().map(position => session.catalog.items[position].id)
-}
-
-fn expect_move(step: Step, id: Str, dropped: [Text] = []) {
-  expect step.item.id == id and step.explanation is none and texts(step.dropped) == dropped
-}
-
-fn expect_stay(step: Step, id: Str, why: Str) {
-  expect step.item.id == id and step.explanation?.text == why and step.dropped.is_empty()
-}
-
-fn in_the_way(step: Step) -> List<Request> {
-  some(:firm_in_the_way(requests)) = step.explanation?.reason else panic("nothing is in the way")
-  requests
-}
+import ./helpers { at, expect_move, expect_stay, in_the_way, remaining_ids, texts }
 
 test "a budget counts toward the offers, gets in the way, and is withdrawn" {
   var session = at("Pro")
   step = session.ask([:at_most("price", 900)], firm: true)
   expect_move(step, "Work")
   expect remaining_ids(session) == ["Go"]
-  expect step.offers.map(offer => "{offer}") == ["cheaper and lighter but slower (1 item)"]
+  expect texts(step.offers) == ["cheaper and lighter but slower (1 item)"]
 
   stay = session.say("faster")
   why = `no other item fits "faster" without giving up "price at most 900 (from Pro)"`
@@ -76,7 +56,7 @@ test "an older request costs a newer one only by being firm" {
   expect_move(session.say("lighter"), "Go")
   step = session.ask([:at_least("speed", 60)])
   if firm {
-    expect_move(step, "Work", ["lighter (from Work)"])
+    expect_move(step, "Work", ["lighter (from Work)"], is_repeat: true)
   } else {
     expect_move(step, "Plus", ["brand not Acme (from Pro)"])
   }
@@ -179,7 +159,7 @@ test "withdrawing keeps the others in order, and brings back nothing that was dr
   expect_stay(budget, "Plus", `Plus already fits "price at most 1300"`)
   expect_move(session.say("cheaper"), "Work")
   expect_move(session.say("lighter"), "Go")
-  expect_move(session.say("faster"), "Plus", ["cheaper (from Plus)"])
+  expect_move(session.say("faster"), "Plus", ["cheaper (from Plus)"], is_repeat: true)
   expect session.remaining().is_empty()
 
   expect session.requests[1].text == "lighter (from Work)"
@@ -251,8 +231,8 @@ test "nor does withdrawing a request that was dropped" {
   var session = at("Pro")
   expect_move(session.say("cheaper"), "Plus")
   step = session.say("faster")
-  expect_move(step, "Pro", ["cheaper (from Pro)"])
-  expect_move(session.say("cheaper"), "Plus", ["faster (from Plus)"])
+  expect_move(step, "Pro", ["cheaper (from Pro)"], is_repeat: true)
+  expect_move(session.say("cheaper"), "Plus", ["faster (from Plus)"], is_repeat: true)
 
   expect session.withdraw(step.dropped[0]) fails :not_standing("cheaper (from Pro)")
   expect texts(session.requests) == ["cheaper (from Pro)"]

@@ -1,19 +1,10 @@
 // Coming back to an item that was already seen, as a caller sees it.
 import critique { Amount, Attribute, Catalog, Item, Session, Step }
 import ../laptops
+import ./helpers { at, expect_move, remaining_ids }
 
-fn at(id: Str) -> Session { Session.new(laptops.catalog(), id) }
 fn avoiding_at(id: Str) -> Session { Session.new(laptops.catalog(), id, avoid_repeats: true) }
 fn ask_for_acme(edit session: Session) -> Step { session.ask([:to("brand", "Acme")]) }
-
-fn expect_move(step: Step, id: Str, is_repeat: Bool = false, dropped: [Text] = []) {
-  expect step.item.id == id and step.explanation is none and step.is_repeat == is_repeat
-  expect step.dropped.map(request => "{request}") == dropped
-}
-
-fn remaining_ids(session: Session) -> List<Text> {
-  session.remaining().map(position => session.catalog.items[position].id)
-}
 
 test "a move to a seen item is marked as a repeat, even if the session started there" {
   var session = at("Pro")
@@ -25,7 +16,7 @@ test "a move to a seen item is marked as a repeat, even if the session started t
 test "a step that stays is never a repeat, even just after one" {
   var session = each(at("Pro"), avoiding_at("Pro"))
   expect_move(session.say("cheaper"), "Plus")
-  expect_move(session.say("faster"), "Pro", is_repeat: true, dropped: ["cheaper (from Pro)"])
+  expect_move(session.say("faster"), "Pro", dropped: ["cheaper (from Pro)"], is_repeat: true)
 
   stay = session.say("faster")
   expect stay.item.id == "Pro" and not stay.is_repeat and stay.dropped.is_empty()
@@ -102,5 +93,5 @@ test "nor does it cost a second request, when one has to be dropped anyway" {
   var session = avoiding_at("Plus")
   expect_move(ask_for_acme(edit session), "Pro")
   expect_move(session.say("lighter"), "Air")
-  expect_move(session.say("faster"), "Plus", is_repeat: true, dropped: ["lighter (from Pro)"])
+  expect_move(session.say("faster"), "Plus", dropped: ["lighter (from Pro)"], is_repeat: true)
 }

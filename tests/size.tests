@@ -1,4 +1,5 @@
 import critique { Amount, Attribute, Catalog, Item, Session }
+import ./helpers { texts }
 
 test "counts stay exact in a large catalog" {
   attributes: List<Attribute> = [
@@ -13,5 +14,5 @@ test "counts stay exact in a large catalog" {
   var session = Session.new(Catalog.new(attributes, items), "70000")
   step = session.say("cheaper")
   expect step.item.id == "69999"
-  expect step.offers.map(offer => "{offer}") == ["cheaper but slower (69,999 items)"]
+  expect texts(step.offers) == ["cheaper but slower (69,999 items)"]
 }

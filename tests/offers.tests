@@ -1,11 +1,10 @@
-import ./attribute { Item }
-import ./laptops { laptop }
-import ./session { Session }
-
-fn texts(offers: [Offer]) -> List<Text> { offers.map(offer => "{offer}") }
+// Which offers are made, as a caller sees them.
+import critique { Catalog, Item, Session }
+import ../laptops { laptop }
+import ./helpers { at, texts }
 
 test "the first item's offers are mined from the whole catalog" {
-  expect texts(Session.new(laptops.catalog(), "Pro").offers()) == [
+  expect texts(at("Pro").offers()) == [
     "cheaper but slower (4 items)",
     "lighter but slower (3 items)",
     "cheaper but slower, with brand Bolt (2 items)",
@@ -13,7 +12,7 @@ test "the first item's offers are mined from the whole catalog" {
 }
 
 test "later offers count only the items that satisfy every request" {
-  var session = Session.new(laptops.catalog(), "Pro")
+  var session = at("Pro")
   step = session.say("lighter")
   expect step.item.id == "Air"
   expect session.remaining() == [4, 5]
@@ -22,14 +21,14 @@ test "later offers count only the items that satisfy every request" {
 }
 
 test "taking an offer drops nothing, and there are none once no item remains" {
-  var session = Session.new(laptops.catalog(), "Pro")
+  var session = at("Pro")
   offers = session.say("lighter").offers
   step = session.ask(offers[0].changes)
   expect step.item.id == "Go" and step.dropped.is_empty() and step.offers.is_empty()
 }
 
 test "a step that stays has the same offers as before" {
-  var session = Session.new(laptops.catalog(), "Pro")
+  var session = at("Pro")
   before = session.offers()
   expect session.say("faster").offers == before
 }
@@ -93,6 +92,6 @@ test "a plainly better item that a request rules out gets no offer" {
 }
 
 test "no offer is set aside for plainly better items when the first counts some" {
-  expect texts(Session.new(laptops.catalog(), "Mystery").offers())
+  expect texts(at("Mystery").offers())
     == ["lighter and faster (6 items)", "lighter and faster, with brand Acme (3 items)"]
 }

@@ -1,7 +1,6 @@
-import ./attribute { Amount, Attribute }
-import ./laptops
-
-fn at(id: Str) -> Session { Session.new(laptops.catalog(), id) }
+// Where a request moves, why an item stays and which requests are dropped, as a caller sees them.
+import critique { Amount, Attribute, Catalog, Change, Explanation, Item, Session }
+import ./helpers { at, expect_move, remaining_ids, texts }
 
 test "a request moves to the most similar item that satisfies it" {
   var session = at("Pro")
@@ -83,8 +82,6 @@ test "a caller's mistake is refused, and changes nothing" {
   expect session.item().id == "Pro" and session.requests.is_empty()
 }
 
-fn texts(requests: [Request]) -> List<Text> { requests.map(request => "{request}") }
-
 test "an earlier request is honored, though a nearer item would break it" {
   var fresh = at("Plus")
   expect fresh.say("pricier").item.id == "Pro"
@@ -117,17 +114,9 @@ test "a request that's in the way doesn't take the older ones with it" {
     == ["brand Acme (from Air)", "cheaper (from Pro)", "cheaper (from Air)"]
 }
 
-// Says each word in turn, and expects it to lead to that item with nothing dropped.
-fn Session.follow(edit self, steps: [(Str, Str)]) {
-  for (word, id) in steps {
-    step = @say(word)
-    expect step.item.id == id and step.dropped.is_empty()
-  }
-}
-
 test "an older request stands when only a newer one is in the way" {
   var session = at("Pro")
-  session.follow([("cheaper", "Plus")])
+  expect_move(session.say("cheaper"), "Plus")
   same_brand = session.ask([:same("brand")])
   expect same_brand.item.id == "Air" and same_brand.dropped.is_empty()
 
@@ -144,20 +133,22 @@ test "an older request stands when only a newer one is in the way" {
 
 test "a request that outlasts a newer one counts toward the remaining items and the offers" {
   var session = at("Pro")
-  session.follow([("cheaper", "Plus"), ("cheaper", "Work")])
+  expect_move(session.say("cheaper"), "Plus")
+  expect_move(session.say("cheaper"), "Work")
   step = session.say("pricier")
   expect step.item.id == "Plus" and texts(step.dropped) == ["cheaper (from Plus)"]
   expect texts(session.requests) == ["cheaper (from Pro)", "pricier (from Work)"]
-  expect session.remaining().map(to => session.catalog.items[to].id) == ["Air"]
+  expect remaining_ids(session) == ["Air"]
   expect step.offers.map(offer => offer.count) == [1]
 }
 
 test "a request that outlasts a newer one steers the move, and can be dropped later" {
   var session = at("Air")
-  session.follow([("faster", "Plus"), ("heavier", "Work")])
+  expect_move(session.say("faster"), "Plus")
+  expect_move(session.say("heavier"), "Work")
   step = session.say("lighter")
   expect step.item.id == "Plus" and texts(step.dropped) == ["heavier (from Plus)"]
-  expect session.remaining().map(to => session.catalog.items[to].id) == ["Pro"]
+  expect remaining_ids(session) == ["Pro"]
 
   later = session.say("cheaper")
   expect later.item.id == "Go" and texts(later.dropped) == ["faster (from Air)"]
@@ -166,7 +157,9 @@ test "a request that outlasts a newer one steers the move, and can be dropped la
 
 test "a request stands between two that are dropped, and those are listed oldest first" {
   var session = at("Pro")
-  session.follow([("cheaper", "Plus"), ("slower", "Air"), ("cheaper", "Work")])
+  expect_move(session.say("cheaper"), "Plus")
+  expect_move(session.say("slower"), "Air")
+  expect_move(session.say("cheaper"), "Work")
   step = session.say("heavier")
   expect step.item.id == "Mystery"
   expect texts(step.dropped) == ["cheaper (from Pro)", "cheaper (from Air)"]
@@ -175,7 +168,9 @@ test "a request stands between two that are dropped, and those are listed oldest
 
 test "one newer request outranks two older ones" {
   var session = at("Pro")
-  session.follow([("cheaper", "Plus"), ("cheaper", "Work"), ("lighter", "Go")])
+  expect_move(session.say("cheaper"), "Plus")
+  expect_move(session.say("cheaper"), "Work")
+  expect_move(session.say("lighter"), "Go")
   step = session.say("heavier")
   expect step.item.id == "Pro"
   expect texts(step.dropped) == ["cheaper (from Pro)", "cheaper (from Plus)"]
@@ -184,7 +179,7 @@ test "one newer request outranks two older ones" {
 
 test "a request of two changes is dropped whole, though the new item makes one of them" {
   var session = at("Pro")
-  session.follow([("cheaper", "Plus")])
+  expect_move(session.say("cheaper"), "Plus")
   both = session.ask([:lower("speed"), :same("brand")])
   expect both.item.id == "Air" and both.dropped.is_empty()
 
@@ -262,8 +257,6 @@ test "a copy of a session goes its own way" {
   expect before.item().id == "Pro" and before.requests.is_empty()
 }
 
-fn Session.remaining_ids(self) -> List<Text> { @remaining().map(to => @catalog.items[to].id) }
-
 test "a limit moves to an item that's within it by less than min_change" {
   var session = at("Pro")
   expect session.ask([:at_most("weight", 1.75)]).item.id == "Plus"
@@ -272,7 +265,7 @@ test "a limit moves to an item that's within it by less than min_change" {
 test "a limit needs no value to compare with" {
   var session = at("Mystery")
   expect session.ask([:at_least("price", 1500)]).item.id == "Feather"
-  expect session.remaining_ids() == ["Pro"]
+  expect remaining_ids(session) == ["Pro"]
   expect explanation_at("Mystery", [:at_most("price", 5)]).reason == :no_item(:at_most("price", 5))
 }
 
