@@ -121,7 +121,7 @@ test "a budget that could be kept is only named as one way out" {
   expect_move(session.say("lighter"), "Plus")
 }
 
-test "so it is when another of the named requests does have to go" {
+test "the named requests are only one way out, even if one of them does have to go" {
   var session = with_budget_and_speed()
   _ = session.ask([:at_least("weight", 2)], firm: true)
   names = `"price at most 1000 (from Work)" and "weight at least 2 (from Work)"`
@@ -227,7 +227,7 @@ test "withdrawing an old budget again doesn't remove the same one that was set s
   expect session.requests.is_empty() and duplicate.requests.is_empty()
 }
 
-test "nor does withdrawing a request that was dropped" {
+test "withdrawing a dropped request doesn't remove the same one that was made since" {
   var session = at("Pro")
   expect_move(session.say("cheaper"), "Plus")
   step = session.say("faster")

@@ -133,8 +133,8 @@ fn Model.others_satisfying(self, requests: [Asked]) -> List<Int> {
 type Answer =
   | firm_and_met
   | no_item
-  | sole_fit
-  | only_fit
+  | no_other_fits        // The current item satisfies the request, and no other does.
+  | others_cost_earlier  // Others satisfy it too, but each of them breaks an earlier request.
   | in_the_way(List<Asked>)
   | moved(List<Asked>)
 
@@ -148,14 +148,14 @@ fn Model.ask(edit self, changes: [Change], is_firm: Bool) -> Answer {
   if @others_satisfying([latest]).is_empty() {
     if not @world.satisfies(changes, @current, @current) { return :no_item }
     @asked.push(latest)
-    return :sole_fit
+    return :no_other_fits
   }
 
   all = @asked + [latest]
   current_fits = all.all(request => @world.satisfies(request.changes, request.from, @current))
   if current_fits and @others_satisfying(all).is_empty() {
     @asked = all
-    return :only_fit
+    return :others_cost_earlier
   }
 
   firm = @asked.filter(request => request.is_firm)
@@ -321,9 +321,9 @@ fn Model.check_answer(self, step: Step, changes: [Change], answer: Answer) {
       expect answer == :firm_and_met
       ("{@current} already fits", "")
     }
-    :already_fits if answer == :sole_fit => ("only {@current} fits", "")
+    :already_fits if answer == :no_other_fits => ("only {@current} fits", "")
     :already_fits => {
-      expect answer == :only_fit
+      expect answer == :others_cost_earlier
       ("only {@current} fits", " along with the earlier requests")
     }
     :firm_in_the_way(requests) => {
@@ -482,12 +482,14 @@ test "a walk agrees with the model" (seed: u64, size: SmallSize, width: Width, l
 }
 
 // Generated numbers lean toward small ones, and those leave little to offer.
-test "so does one with plenty to offer" (seed: u64) { walk(seed, 20, 5, 6) }
+test "a walk with plenty to offer agrees with the model" (seed: u64) { walk(seed, 20, 5, 6) }
 
-test "so does one through more items than fit in a word of bits" { walk(each(1, 2, 3), 150, 4, 3) }
+test "a walk through more items than fit in a word of bits agrees with the model" {
+  walk(each(1, 2, 3), 150, 4, 3)
+}
 
 // In the walks, few items are plainly better in enough ways for bundles of gains to tie.
-test "so do the offers from each item, when most numbers have a better way" (seed: u64) {
+test "each item's offers agree with the model, when most numbers have a better way" (seed: u64) {
   var rng = random.new(seed), world = random_world(edit rng, 16, 6)
   for edit column in world.columns[1..] {
     column.is_choice = false

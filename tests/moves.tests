@@ -234,7 +234,7 @@ test "a budget that only the current item fits stands, until it's reported as dr
   expect texts(session.requests) == ["brand Bolt (from Go)", "faster (from Go)"]
 }
 
-test "so does a brand that only the current item has" {
+test "a brand that only the current item has stands, until it's reported as dropped" {
   var session = at("Feather")
   stay = session.ask([:to("brand", "Crest")])
   expect stay.item.id == "Feather" and stay.explanation?.text == `only Feather fits "brand Crest"`

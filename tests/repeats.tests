@@ -89,7 +89,7 @@ test "avoiding a repeat never costs an earlier request, firm or not" {
   expect_move(session.say("faster"), "Plus", is_repeat: true)
 }
 
-test "nor does it cost a second request, when one has to be dropped anyway" {
+test "avoiding a repeat doesn't cost a second request, when one has to be dropped anyway" {
   var session = avoiding_at("Plus")
   expect_move(ask_for_acme(edit session), "Pro")
   expect_move(session.say("lighter"), "Air")
