@@ -266,3 +266,56 @@ test "no request that has ended can ever be withdrawn, and each of the others ca
     }
   }
 }
+
+test "a label in another case rules out nothing, and no item has it" {
+  var session = at("Pro")
+  step = session.ask([:other_than("brand", "acme")], firm: true)
+  expect_stay(step, "Pro", `Pro already fits "brand not acme"`)
+  expect remaining_ids(session) == ["Plus", "Air", "Work", "Go", "Feather"]
+
+  expect_move(session.say("cheaper"), "Plus")
+  expect_stay(session.ask([:to("brand", "acme")]), "Plus", `no other item fits "brand acme"`)
+}
+
+test "a firm budget doesn't stand if another firm request is in its way" {
+  var session = at("Pro")
+  step = session.ask([:at_least("speed", 80)], firm: true)
+  expect_stay(step, "Pro", `Pro already fits "speed at least 80"`)
+
+  why = `no other item fits "price at most 1000" without giving up "speed at least 80 (from Pro)"`
+  expect_stay(session.ask([:at_most("price", 1000)], firm: true), "Pro", why)
+  expect texts(session.requests) == ["speed at least 80 (from Pro)"]
+  expect_move(session.say("cheaper"), "Plus")
+}
+
+test "withdrawing a request that only the current item fits brings back the offers" {
+  var session = at("Go")
+  expect_move(session.say("faster"), "Work")
+  step = session.ask([:at_least("weight", 2), :to("brand", "Bolt")])
+  expect_stay(step, "Work", `only Work fits "weight at least 2 and brand Bolt"`)
+  expect step.offers.is_empty()
+
+  offers = session.withdraw(session.requests[1])
+  expect remaining_ids(session) == ["Pro", "Plus", "Air", "Feather"]
+  expect texts(offers) == [
+    "lighter but pricier, with brand Acme (3 items)",
+    "lighter but pricier and slower (2 items)",
+    "lighter and faster but pricier (2 items)",
+  ]
+}
+
+test "a looser budget doesn't replace a tighter one" {
+  var session = at("Work")
+  tight = session.ask([:at_most("price", 1000)], firm: true)
+  expect_stay(tight, "Work", `Work already fits "price at most 1000"`)
+  loose = session.ask([:at_most("price", 1500)], firm: true)
+  expect_stay(loose, "Work", `Work already fits "price at most 1500"`)
+  expect texts(session.requests)
+    == ["price at most 1000 (from Work)", "price at most 1500 (from Work)"]
+
+  step = session.say("faster")
+  why = `no other item fits "faster" without giving up "price at most 1000 (from Work)"`
+  expect_stay(step, "Work", why)
+  _ = session.withdraw(in_the_way(step)[0])
+  expect_move(session.say("faster"), "Plus")
+}

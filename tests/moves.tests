@@ -1,6 +1,6 @@
 // Where a request moves, why an item stays and which requests are dropped, as a caller sees them.
-import critique { Amount, Attribute, Catalog, Change, Explanation, Item, Session }
-import ./helpers { at, expect_move, remaining_ids, texts }
+import critique { Amount, Attribute, Catalog, Change, Explanation, Item, Session, Step }
+import ./helpers { at, expect_move, expect_stay, remaining_ids, texts }
 
 test "a request moves to the most similar item that satisfies it" {
   var session = at("Pro")
@@ -280,4 +280,47 @@ test "a limit on the wrong kind of attribute is refused, and changes nothing" {
   expect session.ask([:at_least("brand", 3)]) fails :not_a_number("brand")
   expect session.ask([:other_than("price", "Acme")]) fails :not_a_choice("price")
   expect session.item().id == "Work" and session.requests.is_empty()
+}
+
+test "limits that cross only fail together, and don't stand" {
+  var session = at("Pro")
+  step = session.ask([:at_most("price", 1000), :at_least("price", 1200)])
+  why = `no other item fits all of "price at most 1000 and price at least 1200" at once`
+  expect_stay(step, "Pro", why)
+  expect session.requests.is_empty()
+}
+
+const price = Attribute.number("price", "cheaper", "pricier", better: :lower)
+
+fn cheaper_than_a(price_of_d: Amount) -> Step {
+  weight = Attribute.number("weight", "lighter", "heavier", better: :lower, min_change: 0.1)
+  catalog = Catalog.new(
+    [price, weight],
+    [
+      Item { id: "A", values: [:number(1000), :number(1.5)] },
+      Item { id: "B", values: [:number(200), :number(1.5)] },
+      Item { id: "C", values: [:number(990), :number(1.51)] },
+      Item { id: "D", values: [:number(price_of_d), :number(2.5)] },
+    ],
+  )
+
+  var session = Session.new(catalog, "A")
+  session.say("cheaper")
+}
+
+test "one far outlier makes an attribute count for less" {
+  expect_move(cheaper_than_a(price_of_d: 1200), "C")
+  expect_move(cheaper_than_a(price_of_d: 999_999), "B")
+}
+
+test "a catalog's only item has no offers, and keeps just the requests that it fits" {
+  catalog = Catalog.new([price], [Item { id: "Solo", values: [:number(100)] }])
+  var session = Session.new(catalog, "Solo")
+  expect session.offers().is_empty()
+
+  expect_stay(session.say("cheaper"), "Solo", `no other item fits "cheaper"`)
+  expect session.requests.is_empty()
+
+  expect_stay(session.ask([:same("price")]), "Solo", `only Solo fits "same price"`)
+  expect texts(session.requests) == ["same price (from Solo)"]
 }

@@ -1,7 +1,7 @@
 // Which offers are made, as a caller sees them.
-import critique { Catalog, Item, Session }
+import critique { Attribute, Catalog, Item, Session }
 import ../laptops { laptop }
-import ./helpers { at, texts }
+import ./helpers { at, expect_move, texts }
 
 test "the first item's offers are mined from the whole catalog" {
   expect texts(at("Pro").offers()) == [
@@ -94,4 +94,23 @@ test "a plainly better item that a request rules out gets no offer" {
 test "no offer is set aside for plainly better items when the first counts some" {
   expect texts(at("Mystery").offers())
     == ["lighter and faster (6 items)", "lighter and faster, with brand Acme (3 items)"]
+}
+
+test "only the commonest other label is offered, though a rarer one is the better deal" {
+  price = Attribute.number("price", "cheaper", "pricier", better: :lower)
+  catalog = Catalog.new(
+    [price, Attribute.choice("brand")],
+    [
+      Item { id: "Acme", values: [:number(100), :label("Acme")] },
+      Item { id: "Bolt 1", values: [:number(200), :label("Bolt")] },
+      Item { id: "Bolt 2", values: [:number(200), :label("Bolt")] },
+      Item { id: "Bolt 3", values: [:number(200), :label("Bolt")] },
+      Item { id: "Crest 1", values: [:number(50), :label("Crest")] },
+      Item { id: "Crest 2", values: [:number(50), :label("Crest")] },
+    ],
+  )
+
+  var session = Session.new(catalog, "Acme")
+  expect texts(session.offers()) == ["pricier, with brand Bolt (3 items)"]
+  expect_move(session.say("cheaper"), "Crest 1")
 }
