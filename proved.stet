@@ -85,7 +85,7 @@ fn withdraw_all(edit session: Session, named: [Request]) {
 }
 
 proof fn can_be_withdrawn(session: Session, changes: [Change], named: [Request]) {
-  require are_in_the_way(session, changes, named)
+  require are_in_the_way(session.catalog, session.requests, changes, session.position, named)
   claim are_distinct(named) and every request in named { session.requests.has(request) }
 
   spec firm = firm_among(session.requests)
@@ -96,7 +96,7 @@ proof fn can_be_withdrawn(session: Session, changes: [Change], named: [Request])
 }
 
 proof fn way_is_clear(before: Session, after: Session, changes: [Change], named: [Request]) {
-  require are_in_the_way(before, changes, named)
+  require are_in_the_way(before.catalog, before.requests, changes, before.position, named)
   require identical(after.catalog, before.catalog) and after.position == before.position
   require every request in after.requests {
     before.requests.has(request) and not named.has(request)

@@ -1,9 +1,7 @@
 // What a buyer asks for, and the reasons that it may be refused or go unmet.
 import ./catalog { Catalog }
 import ./change { Change, narrow }
-import ./rules {
-  are_in, explains, has_answer, is_answer, is_askable, is_possible, is_request, meets,
-}
+import ./rules { are_candidates, are_in, explains, fits, is_askable, is_request, meets }
 import ./wording { describe, listed }
 
 // A request is measured from the item that the buyer was looking at, for as long as it stands. So
@@ -129,13 +127,17 @@ internal fn Request.explain(self, catalog: Catalog, others: [Size]) -> Explanati
 }
 
 // Explains a request that only the current item satisfies along with the earlier ones. Those are
-// only mentioned if other items fit the request by itself.
-internal fn Request.explain_already_fits(self, catalog: Catalog, others_fit: Bool) -> Explanation {
-  proved require is_request(catalog, self) and others_fit == has_answer(catalog, @changes, @from)
+// only mentioned if there are candidates, which fit the request by itself.
+internal fn Request.explain_already_fits(
+  self,
+  catalog: Catalog,
+  candidates: [Size],
+) -> Explanation {
+  proved require is_request(catalog, self) and are_candidates(catalog, self, candidates)
   claim result.reason is :already_fits and explains(catalog, @changes, @from, result)
 
   var text = "only {catalog.items[@from].id} fits \"{describe(catalog, @changes)}\""
-  if others_fit { text.add(" along with the earlier requests") }
+  if not candidates.is_empty() { text.add(" along with the earlier requests") }
   Explanation { reason: :already_fits, text }
 }
 
@@ -158,10 +160,7 @@ internal fn Request.explain_in_the_way(
 ) -> Explanation {
   proved require is_request(catalog, self) and not firm.is_empty()
   proved require every request in firm { is_request(catalog, request) }
-  proved require every to: Size {
-    candidates.has(to) == is_answer(catalog, [], @changes, @from, to)
-  }
-
+  proved require are_candidates(catalog, self, candidates)
   claim result.reason is :firm_in_the_way(named) and named == firm
   claim explains(catalog, @changes, @from, result)
 

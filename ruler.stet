@@ -6,7 +6,6 @@
 part proofs/ruler
 
 import ./attribute { Amount, Attribute, Item, Value, rise }
-import ./rules { fits }
 import ./similarity {
   gap, is_as_close, is_mean_gap, number_in, range_of, value_in, weight_of, weighted_gap,
 }

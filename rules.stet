@@ -35,7 +35,7 @@ internal spec fn is_step(
       some(:firm_in_the_way(named)) => {
         identical(after, before)
           and step.dropped.is_empty()
-          and are_in_the_way(before, changes, named)
+          and are_in_the_way(before.catalog, before.requests, changes, before.position, named)
       }
       some(:already_fits) => is_only_fit(before, changes, step.dropped, after)
       else => is_stay(before, changes, step.dropped, after)
@@ -126,9 +126,10 @@ spec fn is_only_fit(
     }
 }
 
+// Whether no two requests have the same number, so that none are equal either.
 internal spec fn are_distinct(requests: [Request]) -> Bool {
   every i, request in requests {
-    every j in 0..i { requests[j] != request }
+    every j in 0..i { requests[j].repeat != request.repeat }
   }
 }
 
@@ -138,10 +139,14 @@ internal spec fn firm_among(requests: [Request]) -> [Request] {
 
 // Whether no item satisfies a request along with the firm ones, and `named` is what a move would
 // drop if only those stood, and were ordinary.
-internal spec fn are_in_the_way(session: Session, changes: [Change], named: [Request]) -> Bool {
-  catalog = session.catalog
-  from = session.position
-  firm = firm_among(session.requests)
+internal spec fn are_in_the_way(
+  catalog: Catalog,
+  earlier: [Request],
+  changes: [Change],
+  from: Int,
+  named: [Request],
+) -> Bool {
+  firm = firm_among(earlier)
 
   every other in 0..catalog.items.size {
     not (satisfies(catalog, changes, from, other) and honors(catalog, firm, other))
@@ -249,7 +254,7 @@ spec fn lacks_value(catalog: Catalog, change: Change, from: Int) -> Bool {
     and value_at(catalog, from, column) is :unknown
 }
 
-spec fn is_move(
+internal spec fn is_move(
   before: Session,
   changes: [Change],
   firm: Bool,
@@ -389,6 +394,14 @@ internal spec fn is_answer(
     and to != from
     and satisfies(catalog, changes, from, to)
     and honors(catalog, earlier, to)
+}
+
+// Whether these are just the other items that satisfy a new request, leaving the earlier ones
+// aside.
+internal spec fn are_candidates(catalog: Catalog, request: Request, positions: [Size]) -> Bool {
+  every to: Size {
+    positions.has(to) == is_answer(catalog, [], request.changes, request.from, to)
+  }
 }
 
 // Whether these changes could be offered: two or three that can be asked for, with no limit among

@@ -1,14 +1,15 @@
 // One buyer's walk through a catalog.
+import bitset { BitSet }
 import ./attribute { Item }
 import ./catalog { Catalog }
 import ./change { Change, narrow }
 import ./offer { Offer, offers_among }
 import ./request { Explanation, Request, RequestError }
 import ./rules {
-  are_distinct, are_in, are_in_the_way, are_offers, firm_among, is_request, count_remaining,
-  drops_only_clashes, honors, is_answer, is_askable, is_preferred, is_step, is_word_of, keeps_up,
-  meets, satisfies, went_down, one_more_request,
+  are_distinct, are_in, are_offers, count_remaining, honors, is_answer, is_askable, is_move,
+  is_preferred, is_request, is_step, is_word_of, meets, one_more_request, went_down,
 }
+import ./sifting { Sifting, sift }
 import ./wording { change_for }
 
 // Copying a session doesn't copy the catalog's items, so keep a copy to undo a step.
@@ -52,6 +53,11 @@ pub type Session {
 
 spec fn Session.has_ended(self, request: Request) -> Bool {
   request.repeat < @issued.size and not @requests.has(request)
+}
+
+// Whether this is a new request, with the next number.
+spec fn Session.is_next(self, request: Request) -> Bool {
+  is_request(@catalog, request) and request.repeat == @issued.size
 }
 
 pub data Step {
@@ -140,54 +146,70 @@ pub fn Session.ask(edit self, changes: [Change], firm: Bool = false) -> Step fai
 
   latest = Request.new(@catalog, changes, @position, firm, repeat: @issued.size)
   is_met = latest.is_met_by(@catalog, @position)
+
+  // The four reasons to stay come first, in the order that README.md gives them.
   if firm and is_met {
-    @record(latest)
-    return @stay(latest.explain_firm_and_met(@catalog))
+    return @record_and_stay(latest, latest.explain_firm_and_met(@catalog))
   }
 
-  candidates = narrow(@catalog, @others(), changes, @position)
-  if candidates.is_empty() {
-    if not is_met { return @stay(latest.explain(@catalog, @others())) }
-    @record(latest)
-    return @stay(latest.explain_already_fits(@catalog, others_fit: false))
+  sifting = sift(@catalog, @others(), @requests, latest)
+  if not is_met and sifting.candidates.is_empty() {
+    return @stay(latest.explain(@catalog, @others()))
   }
 
-  // The firm requests go first. Unless one is in the way, all of `allowed` satisfy them, so only
-  // ordinary ones are dropped.
-  firm_requests = @requests.filter(request => request.is_firm)
-  (in_the_way, allowed) = honor_newest(@catalog, candidates, firm_requests)
-  (dropped, honoring) = honor_newest(@catalog, allowed, @requests)
-
-  // The current item honors every earlier request, and may satisfy this one too, as with :same.
-  if is_met and not (in_the_way.is_empty() and dropped.is_empty()) {
-    prove is_answer(@catalog, [], changes, @position, candidates[0])
-    prove every to in candidates { not honors(@catalog, @requests, to) }
-    prove every to in 0..@catalog.items.size {
-      not is_answer(@catalog, @requests, changes, @position, to)
-    }
-
-    @record(latest)
-    return @stay(latest.explain_already_fits(@catalog, others_fit: true))
+  // The current item honors every earlier request, so if it satisfies this one, none has to go.
+  if is_met and not sifting.keeps_all() {
+    return @record_and_stay(latest, latest.explain_already_fits(@catalog, sifting.candidates))
   }
 
-  if not in_the_way.is_empty() {
-    proof blame_is_fair(self, changes, candidates, in_the_way, allowed, allowed[0])
-    return @stay(latest.explain_in_the_way(@catalog, in_the_way, candidates))
+  if not sifting.in_the_way.is_empty() {
+    return @stay(latest.explain_in_the_way(@catalog, sifting.in_the_way, sifting.candidates))
   }
 
-  next = @choose(honoring)
-  proof sifting_is_fair(self, changes, allowed, dropped, honoring, next)
-  keep_met(@catalog, edit @requests, next)
+  @move(latest, sifting)
+}
+
+// Goes to the best of the sifting's answers, and gives up the requests that it dropped.
+fn Session.move(edit self, latest: Request, take sifting: Sifting) -> Step {
+  proved require @is_next(latest) and latest.from == @position
+  proved require not (latest.is_firm and meets(@catalog, latest, @position))
+  proved require sifting.allows_move(@catalog, @requests, latest)
+  claim result.explanation is none
+    and is_step(old self, latest.changes, latest.is_firm, result, self)
+
+  next = @choose(sifting.answers)
+  spec earlier = @requests
+  prove every request in earlier {
+    sifting.dropped.has(request) != meets(@catalog, request, next)
+  }
+
+  remove_all(edit @requests, sifting.dropped)
+  prove @requests == earlier.filter(request => meets(@catalog, request, next))
   @position = next
   is_repeat = not @seen.add(next)
   @record(latest)
-  Step { item: @item(), dropped, offers: @offers(), is_repeat }
+  prove is_move(old self, latest.changes, latest.is_firm, sifting.dropped, self)
+  Step { item: @item(), dropped: take sifting.dropped, offers: @offers(), is_repeat }
+}
+
+fn Session.record_and_stay(edit self, latest: Request, take explanation: Explanation) -> Step {
+  proved require @is_next(latest) and meets(@catalog, latest, @position)
+
+  @record(latest)
+  @stay(explanation)
+}
+
+fn Session.stay(self, take explanation: Explanation) -> Step {
+  claim identical(result.item, @item()) and result.dropped.is_empty()
+  claim result.explanation == old explanation and not result.is_repeat
+  claim are_offers(@catalog, result.offers, @max_offers, @requests, @position)
+
+  Step { item: @item(), explanation, offers: @offers() }
 }
 
 // Makes a new request stand, after the earlier ones.
 fn Session.record(edit self, request: Request) {
-  proved require is_request(@catalog, request) and meets(@catalog, request, @position)
-  proved require request.repeat == @issued.size
+  proved require @is_next(request) and meets(@catalog, request, @position)
 
   @requests.push(request)
   @issued.push(request.repeat)
@@ -207,14 +229,6 @@ fn Session.choose(self, candidates: [Size]) -> Size {
   }
 
   nearest(@catalog, candidates, @position)
-}
-
-fn Session.stay(self, take explanation: Explanation) -> Step {
-  claim identical(result.item, @item()) and result.dropped.is_empty()
-  claim result.explanation == old explanation and not result.is_repeat
-  claim are_offers(@catalog, result.offers, @max_offers, @requests, @position)
-
-  Step { item: @item(), explanation, offers: @offers() }
 }
 
 // Withdraws one request that stands, such as one that an explanation gave as in the way, and
@@ -271,136 +285,24 @@ pub fn Session.remaining(self) -> List<Size> {
   remaining
 }
 
-// Works back from the newest request, and keeps each one that some candidate satisfies along with
-// those kept so far. Returns the others, oldest first, and the candidates that are left. Each of
-// those satisfies just the kept requests.
-fn honor_newest(
-  catalog: Catalog,
-  candidates: [Size],
-  requests: [Request],
-) -> (List<Request>, List<Size>) {
-  require not candidates.is_empty()
-  proved require are_in(catalog, candidates)
-  proved require every request in requests { is_request(catalog, request) }
-  claim not result.1.is_empty() and are_in(catalog, result.1)
-  claim result.0.is_empty() or every to in candidates { not honors(catalog, requests, to) }
-  claim if result.0.is_empty() {
-    every to: Size {
-      result.1.has(to) == (candidates.has(to) and honors(catalog, requests, to))
-    }
-  }
-
-  claim every to in result.1 {
-    is_sifted(catalog, candidates, requests, result.0, result.1, to)
-  }
-
-  var dropped = List<Request>(), honoring = copy candidates
-  for at, request in reverse requests {
-    invariant not honoring.is_empty()
-    invariant dropped.is_empty()
-      or every to in candidates { not honors(catalog, requests[at..], to) }
-    invariant every to in honoring {
-      is_sifted(catalog, candidates, requests[at..], dropped.reversed(), honoring, to)
-    }
-
-    narrowed = narrow(catalog, honoring, request.changes, request.from)
-    if narrowed.is_empty() { dropped.push(request) } else { honoring = narrowed }
-  }
-
-  dropped.reverse()
-  (dropped, honoring)
-}
-
-// Whether `dropped` and `honoring` are what's left of sifting the requests, as seen from the item
-// at `to`. It breaks just the dropped ones, `honoring` is the candidates that satisfy the rest, and
-// no candidate satisfies a dropped one along with the newer ones that were kept.
-spec fn is_sifted(
-  catalog: Catalog,
-  candidates: [Size],
-  requests: [Request],
-  dropped: [Request],
-  honoring: [Size],
-  to: Int,
-) -> Bool {
-  dropped == requests.filter(request => not meets(catalog, request, to))
-    and every other: Size {
-      honoring.has(other) == (candidates.has(other) and keeps_up(catalog, requests, to, other))
-    }
-    and every at, request in requests {
-      meets(catalog, request, to) or every other in candidates {
-        not (meets(catalog, request, other) and keeps_up(catalog, requests[at + 1..], to, other))
-      }
-    }
-}
-
-// What holds of the candidates holds of the whole catalog. They're all of the items that make the
-// changes and satisfy the firm requests, apart from the current one, which doesn't make the changes
-// if anything is dropped.
-proof fn sifting_is_fair(
-  session: Session,
-  changes: [Change],
-  candidates: [Size],
-  dropped: [Request],
-  honoring: [Size],
-  to: Size,
-) {
-  spec catalog = session.catalog
-  spec from = session.position
-  spec kept = session.requests.filter(request => meets(catalog, request, to))
-
-  require every other: Size {
-    candidates.has(other) == is_answer(catalog, firm_among(session.requests), changes, from, other)
-  }
-
-  require is_sifted(catalog, candidates, session.requests, dropped, honoring, to)
-  require honoring.has(to)
-  require dropped.is_empty() or not satisfies(catalog, changes, from, from)
-
-  claim drops_only_clashes(
-    catalog,
-    firm_among(session.requests),
-    session.requests,
-    changes,
-    from,
-    to,
-  )
-  claim honors(catalog, kept, to) and honors(catalog, firm_among(session.requests), to)
-  claim every other in 0..catalog.items.size {
-    honoring.has(other) == is_answer(catalog, kept, changes, from, other)
-  }
-}
-
-// If sifting the firm requests would drop some, then those are the ones in the way.
-proof fn blame_is_fair(
-  session: Session,
-  changes: [Change],
-  candidates: [Size],
-  named: [Request],
-  allowed: [Size],
-  to: Size,
-) {
-  spec catalog = session.catalog
-  spec from = session.position
-
-  require every other: Size {
-    candidates.has(other) == is_answer(catalog, [], changes, from, other)
-  }
-
-  require is_sifted(catalog, candidates, firm_among(session.requests), named, allowed, to)
-  require allowed.has(to) and not named.is_empty() and not satisfies(catalog, changes, from, from)
-
-  claim are_in_the_way(session, changes, named)
-}
-
-// Keeps just the requests that the item at `to` satisfies.
-fn keep_met(catalog: Catalog, edit requests: List<Request>, to: Size) {
-  proved require to < catalog.items.size
-  proved require every request in requests { is_request(catalog, request) }
+// Removes some of the requests, by their numbers, since comparing each with each would be slow.
+fn remove_all(edit requests: List<Request>, unwanted: [Request]) {
+  proved require are_distinct(requests) and every request in unwanted { requests.has(request) }
   claim terminates
-  claim requests == (old requests).filter(request => meets(catalog, request, to))
-  claim if are_distinct(old requests) { are_distinct(requests) }
+  claim requests == (old requests).filter(request => not unwanted.has(request))
+  claim are_distinct(requests)
 
-  requests.retain(request => request.is_met_by(catalog, to))
+  var numbers = BitSet.new()
+  for at, request in unwanted {
+    invariant every number: Size {
+      numbers.has(number) == any i in 0..at { unwanted[i].repeat == number }
+    }
+
+    numbers.add(request.repeat)
+  }
+
+  prove every request in requests { numbers.has(request.repeat) == unwanted.has(request) }
+  requests.retain(request => not numbers.has(request.repeat))
 }
 
 // Returns the position of every item but the current one.
