@@ -1,7 +1,9 @@
 // The ways that one item can differ from another, and which items differ in a given way.
+part proofs/change
+
 import ./attribute { Amount, Attribute, Value, rise }
 import ./catalog { Catalog }
-import ./rules { are_in, is_change, makes, one_more_change, satisfies }
+import ./rules { are_in, is_change, makes, satisfies }
 
 // Each case names an attribute. `lower` and `higher` are for numbers. `to` is for a choice, and
 // gives the label that's wanted, as in `:to("brand", "Acme")`.

@@ -581,46 +581,3 @@ internal spec fn is_change(
     and after is :label(b)
     and if a == b { change is :same(_) } else { change is :different(_) }
 }
-
-// Filtering by some changes and then by one more is filtering by them all.
-internal proof fn one_more_change(
-  catalog: Catalog,
-  xs: [Size],
-  done: [Change],
-  change: Change,
-  from: Int,
-) {
-  claim xs
-      .filter(to => satisfies(catalog, done, from, to))
-      .filter(to => makes(catalog, change, from, to))
-    == xs.filter(to => satisfies(catalog, done + [change], from, to))
-}
-
-// The same goes for requests, which are taken from the newest back.
-internal proof fn one_more_request(
-  catalog: Catalog,
-  xs: [Size],
-  done: [Request],
-  request: Request,
-) {
-  claim xs
-      .filter(to => honors(catalog, done, to))
-      .filter(to => satisfies(catalog, request.changes, request.from, to))
-    == xs.filter(to => honors(catalog, [request] + done, to))
-}
-
-// Counting among the items that remain is counting the answers among them all.
-internal proof fn count_remaining(
-  catalog: Catalog,
-  xs: [Int],
-  requests: [Request],
-  changes: [Change],
-  from: Int,
-) {
-  require every x in xs { 0 <= x < catalog.items.size }
-  claim xs
-      .filter(to => to != from)
-      .filter(to => honors(catalog, requests, to))
-      .count(to => satisfies(catalog, changes, from, to))
-    == xs.count(to => is_answer(catalog, requests, changes, from, to))
-}

@@ -1,4 +1,6 @@
 // One buyer's walk through a catalog.
+part proofs/session
+
 import bitset { BitSet }
 import ./attribute { Item }
 import ./catalog { Catalog }
@@ -6,8 +8,8 @@ import ./change { Change, narrow }
 import ./offer { Offer, offers_among }
 import ./request { Explanation, Request, RequestError }
 import ./rules {
-  are_distinct, are_in, are_offers, count_remaining, honors, is_answer, is_askable, is_move,
-  is_preferred, is_request, is_step, is_word_of, meets, one_more_request, went_down,
+  are_distinct, are_in, are_offers, honors, is_answer, is_askable, is_move, is_preferred,
+  is_request, is_step, is_word_of, meets, satisfies, went_down,
 }
 import ./sifting { Sifting, sift }
 import ./wording { change_for }
