@@ -7,26 +7,8 @@
 //
 // The second bundle is chosen another way if the first leaves out all of the plainly better items.
 import bitset { BitSet }
-import ./bargain { bargains_among, best_gains, counts_bargain, has_bargain }
-import ./wording { Appeal }
-
-// A buyer can take in "cheaper and smaller but slower" at a glance, and not much more.
-const max_bundle_size = 3
-
-// A change, and the items that make it.
-internal data Feature { appeal: Appeal, makers: BitSet }
-
-internal fn Feature.makers_among(self, items: BitSet) -> BitSet {
-  claim every item: Int { result.has(item) == (items.has(item) and @makers.has(item)) }
-
-  var shared = copy items
-  shared.retain_all(@makers)
-  shared
-}
-
-// `members` are positions in the list of features, and `makers` are the items that make all of
-// them.
-type Bundle { members: List<Size>, makers: BitSet }
+import ./bundle { Bundle, Feature, all_made, has_appeal, is_bundle, max_bundle_size }
+import ./plainly_better { bundle_for_plainly_better, describes_plainly_better }
 
 // A bundle's `count` is its number of makers, and its `score` is how much it describes that earlier
 // bundles didn't.
@@ -34,27 +16,6 @@ type Ranked { bundle: Bundle, count: Size, score: Int }
 
 // A trade-off has both a gain and a loss. Any other bundle, unless it's all losses, is a fallback.
 internal type Tier = trade_off | fallback
-
-// Whether these are two or three features, not all losses, that some item makes in full.
-internal spec fn is_bundle(features: [Feature], members: [Size]) -> Bool {
-  2 <= members.size <= 3
-    and any item: Int { all_made(features, members, item) }
-    and (has_appeal(features, members, :gain) or has_appeal(features, members, :neutral))
-}
-
-spec fn Bundle.is_of(self, features: [Feature]) -> Bool {
-  is_bundle(features, @members) and every item: Int {
-    if @makers.has(item) { all_made(features, @members, item) }
-  }
-}
-
-internal spec fn all_made(features: [Feature], members: [Size], item: Int) -> Bool {
-  every member in members { member < features.size and features[member].makers.has(item) }
-}
-
-internal spec fn has_appeal(features: [Feature], members: [Size], appeal: Appeal) -> Bool {
-  any member in members { member < features.size and features[member].appeal == appeal }
-}
 
 // Whether some item makes two different features, and they're a bundle of this tier.
 internal spec fn has_pair(features: [Feature], tier: Tier) -> Bool {
@@ -77,8 +38,8 @@ internal spec fn tier_of(features: [Feature], members: [Size]) -> Tier? {
 }
 
 // Returns bundles of two or three positions in `features`, each of which some item makes in full.
-// Apart from the one for bargains, fallbacks only come once no trade-off has anything to add, since
-// they leave out the catch.
+// Apart from the one for plainly better items, fallbacks only come once no trade-off has anything
+// to add, since they leave out the catch.
 internal fn choose_bundles(features: [Feature], limit: Size) -> List<List<Size>> {
   claim result.size <= limit
   claim every members in result { is_bundle(features, members) }
@@ -87,24 +48,25 @@ internal fn choose_bundles(features: [Feature], limit: Size) -> List<List<Size>>
     not result.is_empty() and tier_of(features, result[0]) == :trade_off
   }
 
-  claim if limit >= 2 and has_bargain(features) {
-    any at, members in result { at < 2 and counts_bargain(features, members) }
+  claim if limit >= 2 and describes_plainly_better(features, []) {
+    any at, members in result { at < 2 and describes_plainly_better(features, members) }
   }
 
   var chosen = List<Bundle>(), undescribed = features.map(feature => feature.makers)
   for at, tier in Tier.all {
     invariant if limit > 0 and at > 0 and has_pair(features, :trade_off) { not chosen.is_empty() }
     invariant if limit > 0 and at > 1 and has_pair(features, :fallback) { not chosen.is_empty() }
-    invariant if limit >= 2 and has_bargain(features) and not chosen.is_empty() {
-      counts_bargain(features, chosen[0].members)
-        or (chosen.size >= 2 and counts_bargain(features, chosen[1].members))
+    invariant if limit >= 2 and describes_plainly_better(features, []) and not chosen.is_empty() {
+      describes_plainly_better(features, chosen[0].members)
+        or (chosen.size >= 2 and describes_plainly_better(features, chosen[1].members))
     }
 
     while chosen.size < limit {
       // Each search returns a bundle, and the first has nothing to steer clear of.
       invariant every bundle in chosen { bundle.is_of(features) }
-      invariant if has_bargain(features) and chosen.size >= 2 {
-        counts_bargain(features, chosen[0].members) or counts_bargain(features, chosen[1].members)
+      invariant if describes_plainly_better(features, []) and chosen.size >= 2 {
+        describes_plainly_better(features, chosen[0].members)
+          or describes_plainly_better(features, chosen[1].members)
       }
 
       invariant if chosen.is_empty() { is_undescribed(features, undescribed) }
@@ -112,7 +74,7 @@ internal fn choose_bundles(features: [Feature], limit: Size) -> List<List<Size>>
         tier_of(features, chosen[0].members) == :trade_off
       }
 
-      overlooked = if chosen is [first] { bundle_for_bargains(features, first) } else { none }
+      overlooked = if chosen is [first] { bundle_for_plainly_better(features, first) } else { none }
       bundle = overlooked else Search { features, chosen, undescribed, tier }.run() else break
       for member in bundle.members { undescribed[member].remove_all(bundle.makers) }
       chosen.push(bundle)
@@ -120,25 +82,6 @@ internal fn choose_bundles(features: [Feature], limit: Size) -> List<List<Size>>
   }
 
   chosen.map(bundle => bundle.members)
-}
-
-// Returns a bundle of just gains, if there are bargains and the first bundle counts none of them.
-fn bundle_for_bargains(features: [Feature], first: Bundle) -> Bundle? {
-  proved require first.is_of(features)
-  claim if result is some(bundle) {
-    bundle.is_of(features) and counts_bargain(features, bundle.members)
-  } else {
-    not has_bargain(features) or counts_bargain(features, first.members)
-  }
-
-  bargains = bargains_among(features)
-  if bargains.is_empty() or first.makers.has_any(bargains) { return none }
-
-  members = best_gains(features, bargains) else panic("a bargain makes two gains")
-  var makers = copy features[members[0]].makers
-  for member in members { makers.retain_all(features[member].makers) }
-
-  Bundle { members, makers }
 }
 
 // A depth-first search for the next bundle.

@@ -1,3 +1,5 @@
+import ./wording { Appeal }
+
 fn feature(appeal: Appeal, makers: [Size]) -> Feature {
   Feature { appeal, makers: BitSet.of(makers) }
 }
@@ -55,7 +57,7 @@ test "three gains can win, though every pair of them is behind another pair" {
   expect after_trade_off([[0, 1, 2, 3], [0, 1, 2, 3], [4, 5, 6], [4, 5, 6], [4, 5, 6]]) == [2, 3, 4]
 }
 
-test "bargains get the second bundle even when there's no trade-off" {
+test "plainly better items get the second bundle even when there's no trade-off" {
   common = [feature(:neutral, [0, 1, 2, 3]), feature(:neutral, [0, 1, 2, 3])]
   other = [feature(:neutral, [4, 5]), feature(:neutral, [4, 5])]
   expect choose_bundles(common[..] + other + [feature(:gain, [6]), feature(:gain, [6])], 9)

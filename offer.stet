@@ -3,11 +3,12 @@ part proofs/offer
 
 import bitset { BitSet }
 import ./attribute { Attribute }
-import ./bargain { counts_bargain, has_bargain, is_bargain }
+import ./bundle { Feature, all_made }
 import ./catalog { Catalog }
 import ./change { Change, makes_in, narrow }
-import ./mining { Feature, all_made, choose_bundles, has_pair, is_pair, tier_of }
+import ./mining { choose_bundles, has_pair, is_pair, tier_of }
 import ./phrases { phrase }
+import ./plainly_better { describes_plainly_better, is_plainly_better_by }
 import ./rules {
   are_in, do_justice_to, is_gain, is_loss, is_offerable, is_plainly_better, makes, satisfies, suits,
 }
@@ -77,7 +78,7 @@ internal fn offers_among(
 
   claim if limit >= 2 and any to in remaining { is_plainly_better(catalog, from, to) } {
     any at, offer in result {
-      at < 2 and has_plainly_better(catalog, offer.changes, remaining, from)
+      at < 2 and counts_plainly_better(catalog, offer.changes, remaining, from)
     }
   }
 
@@ -86,9 +87,9 @@ internal fn offers_among(
   parts = possible_parts(catalog, remaining, from)
   features = features_of(catalog, parts, remaining, from)
   prove every index, to in remaining {
-    is_bargain(features, index) == is_plainly_better(catalog, from, to)
+    is_plainly_better_by(features, index) == is_plainly_better(catalog, from, to)
   } by {
-    bargain_is_seen(catalog, parts, features, remaining, from, index)
+    plainly_better_is_seen(catalog, parts, features, remaining, from, index)
   }
 
   var offers = List<Offer>()
@@ -96,8 +97,8 @@ internal fn offers_among(
   for at, bundle in bundles {
     invariant offers.size == at
     invariant every i, offer in offers {
-      if counts_bargain(features, bundles[i]) {
-        has_plainly_better(catalog, offer.changes, remaining, from)
+      if describes_plainly_better(features, bundles[i]) {
+        counts_plainly_better(catalog, offer.changes, remaining, from)
       }
     }
 
@@ -129,7 +130,8 @@ internal fn offers_among(
   offers
 }
 
-spec fn has_plainly_better(
+// Whether an offer of these changes counts a plainly better item.
+spec fn counts_plainly_better(
   catalog: Catalog,
   changes: [Change],
   remaining: [Size],

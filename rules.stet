@@ -485,7 +485,12 @@ internal spec fn is_plainly_better(catalog: Catalog, from: Int, to: Int) -> Bool
 }
 
 // Whether a plainly better item remains and makes these changes, of which there may be none.
-spec fn has_bargain(catalog: Catalog, requests: [Request], changes: [Change], from: Int) -> Bool {
+spec fn has_plainly_better_answer(
+  catalog: Catalog,
+  requests: [Request],
+  changes: [Change],
+  from: Int,
+) -> Bool {
   any to in 0..catalog.items.size {
     is_answer(catalog, requests, changes, from, to) and is_plainly_better(catalog, from, to)
   }
@@ -503,9 +508,9 @@ internal spec fn are_offers(
   offers.size <= limit
     and are_counted(catalog, offers, requests, from)
     // A buyer who allows two offers always hears of a plainly better item, if one remains.
-    and if limit >= 2 and has_bargain(catalog, requests, [], from) {
+    and if limit >= 2 and has_plainly_better_answer(catalog, requests, [], from) {
       any at, offer in offers {
-        at < 2 and has_bargain(catalog, requests, offer.changes, from)
+        at < 2 and has_plainly_better_answer(catalog, requests, offer.changes, from)
       }
     }
     and every to in 0..catalog.items.size {

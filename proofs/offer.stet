@@ -36,8 +36,8 @@ proof fn pair_is_seen(
   }
 }
 
-// The miner's bargains are just the plainly better items.
-proof fn bargain_is_seen(
+// An item is plainly better by its features exactly when it is by the rules.
+proof fn plainly_better_is_seen(
   catalog: Catalog,
   parts: [Part],
   features: [Feature],
@@ -48,7 +48,7 @@ proof fn bargain_is_seen(
   require are_features(features, catalog, parts, remaining, from)
   require has_every_number(catalog.attributes, parts) and has_no_repeat(parts)
   require 0 <= index < remaining.size
-  claim is_bargain(features, index) == is_plainly_better(catalog, from, remaining[index])
+  claim is_plainly_better_by(features, index) == is_plainly_better(catalog, from, remaining[index])
 
   prove every change: Change {
     if is_gain(catalog, change) or is_loss(catalog, change) {

@@ -42,9 +42,9 @@ fn catalog_of(items: [Item]) -> Catalog { Catalog.new(laptops.catalog().attribut
 
 test "plainly better items get the second offer, however few make the trade-offs" {
   start: List<Item> = [laptop("Start", 1000, 2, 50, "Acme")]
-  bargains = List.filled_by(20, i => laptop("Bargain {i}", 800, 1.5, 70, "Acme"))
+  plainly_better = List.filled_by(20, i => laptop("Better {i}", 800, 1.5, 70, "Acme"))
   catalog = catalog_of(
-    start + bargains + [
+    start + plainly_better + [
       laptop("Slow", 900, 2, 40, "Acme"),
       laptop("Fast", 1200, 2, 60, "Acme"),
       laptop("Light", 1200, 1.8, 50, "Acme"),
@@ -59,7 +59,7 @@ test "plainly better items get the second offer, however few make the trade-offs
     "lighter but pricier (1 item)",
   ]
 
-  expect session.ask(offers[1].changes).item.id == "Bargain 0"
+  expect session.ask(offers[1].changes).item.id == "Better 0"
   expect Session.new(catalog, "Start", max_offers: 2).offers() == offers[..2]
   expect Session.new(catalog, "Start", max_offers: 1).offers() == offers[..1]
 }

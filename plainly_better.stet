@@ -1,9 +1,10 @@
-// Finds the bargains, which are the plainly better items, and the gains that describe them best.
-// No trade-off counts a bargain, since a trade-off has a loss.
+// Finds the plainly better items, which make at least two gains and no loss, and the gains that
+// describe them best. No trade-off counts such an item, since a trade-off has a loss.
 import bitset { BitSet }
-import ./mining { Feature, all_made }
+import ./bundle { Bundle, Feature, all_made }
 
-internal spec fn is_bargain(features: [Feature], item: Int) -> Bool {
+// This is the rules' `is_plainly_better`, going by the features alone.
+internal spec fn is_plainly_better_by(features: [Feature], item: Int) -> Bool {
   makes_two_gains(features, item)
     and every feature in features { not (feature.appeal == :loss and feature.makers.has(item)) }
 }
@@ -18,13 +19,10 @@ spec fn is_gain_for(feature: Feature, item: Int) -> Bool {
   feature.appeal == :gain and feature.makers.has(item)
 }
 
-internal spec fn has_bargain(features: [Feature]) -> Bool {
-  any item: Int { is_bargain(features, item) }
-}
-
-internal spec fn counts_bargain(features: [Feature], members: [Size]) -> Bool {
+// Whether a plainly better item makes all of these features, of which there may be none.
+internal spec fn describes_plainly_better(features: [Feature], members: [Size]) -> Bool {
   any item: Int {
-    is_bargain(features, item) and all_made(features, members, item)
+    is_plainly_better_by(features, item) and all_made(features, members, item)
   }
 }
 
@@ -35,9 +33,28 @@ spec fn are_gains_for(features: [Feature], members: [Size], items: BitSet) -> Bo
     and any item: Int { items.has(item) and all_made(features, members, item) }
 }
 
+// Returns a bundle of just gains, if some items are plainly better and the first bundle has none.
+internal fn bundle_for_plainly_better(features: [Feature], first: Bundle) -> Bundle? {
+  proved require first.is_of(features)
+  claim if result is some(bundle) {
+    bundle.is_of(features) and describes_plainly_better(features, bundle.members)
+  } else {
+    not describes_plainly_better(features, []) or describes_plainly_better(features, first.members)
+  }
+
+  items = plainly_better_items(features)
+  if items.is_empty() or first.makers.has_any(items) { return none }
+
+  members = best_gains(features, items) else panic("each of those makes two gains")
+  var makers = copy features[members[0]].makers
+  for member in members { makers.retain_all(features[member].makers) }
+
+  Bundle { members, makers }
+}
+
 // Returns the items that make at least two gains and no loss.
-internal fn bargains_among(features: [Feature]) -> BitSet {
-  claim every item: Int { result.has(item) == is_bargain(features, item) }
+fn plainly_better_items(features: [Feature]) -> BitSet {
+  claim every item: Int { result.has(item) == is_plainly_better_by(features, item) }
 
   var gained_once = BitSet.new(), gained_twice = BitSet.new(), lost = BitSet.new()
   for at, feature in features {
@@ -69,12 +86,12 @@ internal fn bargains_among(features: [Feature]) -> BitSet {
 }
 
 // Returns the positions in `features` of the two or three gains with the highest score, which is
-// their number times the bargains that make them all. A tie goes to a pair, and then to the one
-// that's tried first. This returns none if no bargain makes two gains.
-internal fn best_gains(features: [Feature], bargains: BitSet) -> List<Size>? {
-  claim if result is some(members) { are_gains_for(features, members, bargains) }
+// their number times how many of the items make them all. A tie goes to a pair, and then to the one
+// that's tried first. This returns none if none of the items makes two gains.
+fn best_gains(features: [Feature], items: BitSet) -> List<Size>? {
+  claim if result is some(members) { are_gains_for(features, members, items) }
   claim every item: Int {
-    if bargains.has(item) and makes_two_gains(features, item) { result is not none }
+    if items.has(item) and makes_two_gains(features, item) { result is not none }
   }
 
   var best: List<Size>? = none, best_score = 0
@@ -83,7 +100,7 @@ internal fn best_gains(features: [Feature], bargains: BitSet) -> List<Size>? {
       every earlier in 0..first {
         every later in earlier + 1..features.size {
           every item: Int {
-            not (bargains.has(item)
+            not (items.has(item)
               and is_gain_for(features[earlier], item)
               and is_gain_for(features[later], item))
           }
@@ -93,7 +110,7 @@ internal fn best_gains(features: [Feature], bargains: BitSet) -> List<Size>? {
 
     if features[first].appeal != :gain { continue }
 
-    with_first = features[first].makers_among(bargains)
+    with_first = features[first].makers_among(items)
     for second in first + 1..features.size {
       if features[second].appeal != :gain or not with_first.has_any(features[second].makers) {
         continue
@@ -113,7 +130,7 @@ internal fn best_gains(features: [Feature], bargains: BitSet) -> List<Size>? {
       }
 
       for third in second + 1..features.size {
-        // A third gain never adds a bargain.
+        // A third gain never adds an item.
         if 3 * count <= best_score { break }
         if features[third].appeal != :gain { continue }
 
