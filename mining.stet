@@ -52,43 +52,69 @@ internal fn choose_bundles(features: [Feature], limit: Size) -> List<List<Size>>
     any at, members in result { at < 2 and describes_plainly_better(features, members) }
   }
 
-  var chosen = List<Bundle>(), undescribed = features.map(feature => feature.makers)
-  for at, tier in Tier.all {
-    invariant if limit > 0 and at > 0 and has_pair(features, :trade_off) { not chosen.is_empty() }
-    invariant if limit > 0 and at > 1 and has_pair(features, :fallback) { not chosen.is_empty() }
-    invariant if limit >= 2 and describes_plainly_better(features, []) and not chosen.is_empty() {
-      describes_plainly_better(features, chosen[0].members)
-        or (chosen.size >= 2 and describes_plainly_better(features, chosen[1].members))
-    }
+  if limit == 0 { return [] }
 
-    while chosen.size < limit {
-      // Each search returns a bundle, and the first has nothing to steer clear of.
-      invariant every bundle in chosen { bundle.is_of(features) }
-      invariant if describes_plainly_better(features, []) and chosen.size >= 2 {
-        describes_plainly_better(features, chosen[0].members)
-          or describes_plainly_better(features, chosen[1].members)
-      }
+  var miner = Miner { features, undescribed: features.map(feature => feature.makers) }
+  first = miner.next_best() else return []
+  second = if limit >= 2 { bundle_for_plainly_better(features, first) } else { none }
+  miner.choose(first)
+  if second is some(bundle) { miner.choose(bundle) }
 
-      invariant if chosen.is_empty() { is_undescribed(features, undescribed) }
-      invariant if not chosen.is_empty() and has_pair(features, :trade_off) {
-        tier_of(features, chosen[0].members) == :trade_off
-      }
+  spec opening = miner.chosen
+  while miner.chosen.size < limit {
+    invariant opening.size <= miner.chosen.size <= limit
+    invariant every at, bundle in opening { miner.chosen[at].members == bundle.members }
 
-      overlooked = if chosen is [first] { bundle_for_plainly_better(features, first) } else { none }
-      bundle = overlooked else Search { features, chosen, undescribed, tier }.run() else break
-      for member in bundle.members { undescribed[member].remove_all(bundle.makers) }
-      chosen.push(bundle)
-    }
+    miner.choose(miner.next_best() else break)
   }
 
-  chosen.map(bundle => bundle.members)
+  miner.chosen.map(bundle => bundle.members)
+}
+
+// The bundles that have been chosen so far, and what's left for the next one.
+type Miner {
+  features: [Feature],
+  chosen: List<Bundle> = [],
+  // For each feature, the makers for which no chosen bundle describes it.
+  undescribed: List<BitSet>,
+  // Once no trade-off has anything to add, none ever will, so they aren't searched again.
+  tier: Tier = :trade_off,
+}
+  claim @undescribed.size == @features.size
+  claim every bundle in @chosen { bundle.is_of(@features) }
+
+spec fn Miner.is_fresh(self) -> Bool {
+  @chosen.is_empty() and @tier == :trade_off and is_undescribed(@features, @undescribed)
+}
+
+// Returns the best trade-off that has something to add, or else the best such fallback.
+fn Miner.next_best(edit self) -> Bundle? {
+  claim if result is some(bundle) { bundle.is_of(@features) }
+  claim if (old self).is_fresh() and has_pair(@features, :fallback) { result is not none }
+  claim if (old self).is_fresh() and has_pair(@features, :trade_off) {
+    result is some(bundle) and tier_of(@features, bundle.members) == :trade_off
+  }
+
+  if @tier == :trade_off and @search() is some(bundle) { return bundle }
+  @tier = :fallback
+  @search()
+}
+
+fn Miner.search(self) -> Bundle? {
+  Search { features: @features, chosen: @chosen, undescribed: @undescribed, tier: @tier }.run()
+}
+
+fn Miner.choose(edit self, take bundle: Bundle) {
+  proved require bundle.is_of(@features)
+
+  for member in bundle.members { @undescribed[member].remove_all(bundle.makers) }
+  @chosen.push(bundle)
 }
 
 // A depth-first search for the next bundle.
 type Search {
   features: [Feature],
   chosen: [Bundle],
-  // For each feature, the makers for which no chosen bundle describes it.
   undescribed: [BitSet],
   tier: Tier,
   members: List<Size> = [],
