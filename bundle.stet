@@ -5,6 +5,9 @@ import ./wording { Appeal }
 // A buyer can take in "cheaper and smaller but slower" at a glance, and not much more.
 internal const max_bundle_size = 3
 
+// How many more features a bundle may take.
+internal type Room = Int where 0 <= it < max_bundle_size
+
 // A change, and the items that make it.
 internal data Feature { appeal: Appeal, makers: BitSet }
 

@@ -7,7 +7,7 @@
 //
 // The second bundle is chosen another way if the first leaves out all of the plainly better items.
 import bitset { BitSet }
-import ./bundle { Bundle, Feature, all_made, has_appeal, is_bundle, max_bundle_size }
+import ./bundle { Bundle, Feature, Room, all_made, has_appeal, is_bundle, max_bundle_size }
 import ./plainly_better { bundle_for_plainly_better, describes_plainly_better }
 
 // A bundle's `count` is its number of makers, and its `score` is how much it describes that earlier
@@ -159,9 +159,6 @@ fn Search.run(take self) -> Bundle? {
 
   @best?.bundle
 }
-
-// How many more features a bundle may take.
-type Room = Int where 0 <= it < max_bundle_size
 
 // Tries each way to add later features to the bundle, which `makers` all make.
 fn Search.extend(edit self, makers: BitSet, room: Room) {

@@ -1,7 +1,7 @@
 // Finds the plainly better items, which make at least two gains and no loss, and the gains that
 // describe them best. No trade-off counts such an item, since a trade-off has a loss.
 import bitset { BitSet }
-import ./bundle { Bundle, Feature, all_made }
+import ./bundle { Bundle, Feature, Room, all_made, max_bundle_size }
 
 // This is the rules' `is_plainly_better`, going by the features alone.
 internal spec fn is_plainly_better_by(features: [Feature], item: Int) -> Bool {
@@ -85,18 +85,18 @@ fn plainly_better_items(features: [Feature]) -> BitSet {
   gained_twice
 }
 
-// Returns the positions in `features` of the two or three gains with the highest score, which is
-// their number times how many of the items make them all. A tie goes to a pair, and then to the one
-// that's tried first. This returns none if none of the items makes two gains.
+// Returns the positions in `features` of the bundle of gains that ranks highest among these items,
+// and of those that tie, the one with the earliest gains. This returns none if no item makes two.
 fn best_gains(features: [Feature], items: BitSet) -> List<Size>? {
   claim if result is some(members) { are_gains_for(features, members, items) }
   claim every item: Int {
     if items.has(item) and makes_two_gains(features, item) { result is not none }
   }
 
-  var best: List<Size>? = none, best_score = 0
-  for first in 0..features.size {
-    invariant if best is none {
+  var search = GainSearch { features, items }
+  for first, feature in features {
+    invariant identical(search.features, features) and identical(search.items, items)
+    invariant if search.best is none {
       every earlier in 0..first {
         every later in earlier + 1..features.size {
           every item: Int {
@@ -108,40 +108,76 @@ fn best_gains(features: [Feature], items: BitSet) -> List<Size>? {
       }
     }
 
-    if features[first].appeal != :gain { continue }
+    if feature.appeal != :gain { continue }
 
-    with_first = features[first].makers_among(items)
-    for second in first + 1..features.size {
-      if features[second].appeal != :gain or not with_first.has_any(features[second].makers) {
-        continue
-      }
+    search.members = [first]
+    search.extend(feature.makers_among(items), max_bundle_size - 1)
+  }
 
-      with_both = features[second].makers_among(with_first)
-      count = with_both.count()
-      is_better = if best is some(members) {
-        (2 * count, members.size) > (best_score, 2)
-      } else {
-        true
-      }
+  search.best?.members
+}
 
-      if is_better {
-        best = [first, second]
-        best_score = 2 * count
-      }
+type BundleSize = Int where 0 <= it <= max_bundle_size
+type Rank = (Int, Int)
 
-      for third in second + 1..features.size {
-        // A third gain never adds an item.
-        if 3 * count <= best_score { break }
-        if features[third].appeal != :gain { continue }
+// A bundle's score is its number of gains times how many of the items make them all. The higher
+// score wins, and a tie goes to fewer gains.
+fn rank_of(size: BundleSize, count: Size) -> Rank { (size * count, -size) }
 
-        score = 3 * with_both.count_shared(features[third].makers)
-        if score > best_score and with_both.has_any(features[third].makers) {
-          best = [first, second, third]
-          best_score = score
-        }
+type RankedGains { members: List<Size>, rank: Rank }
+
+// A depth-first search, which tries bundles in the order of their gains.
+type GainSearch {
+  features: [Feature],
+  items: read BitSet,
+  members: List<Size> = [],
+  best: RankedGains? = none,
+}
+  claim every member in @members {
+    member < @features.size and @features[member].appeal == :gain
+  }
+  claim if @best is some(best) { are_gains_for(@features, best.members, @items) }
+
+// A bundle that only ties with the best comes later, so it loses.
+fn GainSearch.would_win(self, rank: Rank) -> Bool {
+  if @best is some(best) { rank > best.rank } else { true }
+}
+
+// Tries each way to add later gains to the bundle. `makers` are the items that make it so far.
+fn GainSearch.extend(edit self, makers: BitSet, room: Room) {
+  require room > 0
+  proved require @members.size + room == max_bundle_size
+  proved require every item: Int {
+    if makers.has(item) { @items.has(item) and all_made(@features, @members, item) }
+  }
+
+  decreases room
+  claim @members == old @members
+  claim if old @best is not none { @best is not none }
+  claim if @best is none {
+    every later in @members[@members.size - 1] + 1..@features.size {
+      every item: Int {
+        not (makers.has(item) and is_gain_for(@features[later], item))
       }
     }
   }
 
-  best
+  // Adding a gain never adds a maker, so this bounds every bundle that starts this way.
+  ceiling = rank_of(max_bundle_size, makers.count())
+  for next in @members[@members.size - 1] + 1..@features.size {
+    if not @would_win(ceiling) { break }
+
+    feature = @features[next]
+    if feature.appeal != :gain { continue }
+
+    count = makers.count_shared(feature.makers)
+    rank = rank_of(@members.size + 1, count)
+    can_grow = room > 1 and @would_win(rank_of(max_bundle_size, count))
+    if not (@would_win(rank) or can_grow) or not makers.has_any(feature.makers) { continue }
+
+    @members.push(next)
+    if @would_win(rank) { @best = RankedGains { members: @members, rank } }
+    if can_grow { @extend(feature.makers_among(makers), room - 1) }
+    _ = @members.pop()
+  }
 }

@@ -31,6 +31,9 @@ proof fn pair_is_seen(
   b = parts.find_where(part => part.change == other) else return
   first = min(a, b)
   second = max(a, b)
+
+  // The item itself makes the pair. Without this step, the prover only sometimes finds it.
+  prove all_made(features, [first, second], index)
   if tier_of(features, [first, second]) is some(tier) {
     prove is_pair(features, first, second, tier)
   }
