@@ -3,14 +3,14 @@
 //
 // This file has the basic terms, and each part has the rules for one subject. In each file, a term
 // comes before its uses.
-part rules/catalogs, rules/offers, rules/explanations, rules/steps
+part rules/catalogs, rules/offers, rules/explanations, rules/steps, rules/harms
 
 import ./attribute { Attribute, Better, Item, Value }
 import ./catalog { Catalog }
 import ./change { Change }
 import ./offer { Offer }
 import ./phrases { in_a_row, phrase }
-import ./request { Explanation, Request }
+import ./request { Explanation, Reason, Request }
 import ./session { Session, Step }
 
 spec fn name_in(change: Change) -> [u8] {

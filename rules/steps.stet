@@ -1,4 +1,4 @@
-// What a request may do to a session.
+// What a request may do to a session. This builds up to `is_step`, at the end.
 part of rules
 
 internal spec fn firm_among(requests: [Request]) -> [Request] {
@@ -67,60 +67,59 @@ internal spec fn is_preferred(session: Session, to: Size, other: Size) -> Bool {
   (catalog.distance(from, to), to) <= (catalog.distance(from, other), other)
 }
 
-// Whether the requests that stand are the kept ones, followed by this one.
-spec fn is_recorded(
+// Whether the newest request that stands is the one that was just made.
+spec fn ends_with_request(before: Session, changes: [Change], firm: Bool, after: Session) -> Bool {
+  after.requests.last() is some(last)
+    and last.changes == changes
+    and last.from == before.position
+    and last.is_firm == firm
+}
+
+// Whether the requests that stand are the kept ones, followed by the one that was just made.
+spec fn appends_request(
   before: Session,
   changes: [Change],
   firm: Bool,
   kept: [Request],
   after: Session,
 ) -> Bool {
-  after.requests.last() is some(last)
-    and last.changes == changes
-    and last.from == before.position
-    and last.is_firm == firm
+  ends_with_request(before, changes, firm, after)
     and after.requests[..after.requests.size - 1] == kept
 }
 
-// Whether the item stays, and the request stands after all of the earlier ones.
-spec fn is_added(
+// Whether the item stays for this reason. There are four kinds of stay, and in the two where the
+// current item satisfies the request, that stands after all of the earlier ones.
+spec fn is_stay(
   before: Session,
   changes: [Change],
   firm: Bool,
-  dropped: [Request],
-  after: Session,
-) -> Bool {
-  after.position == before.position
-    and dropped.is_empty()
-    and is_recorded(before, changes, firm, before.requests, after)
-}
-
-// When no item satisfies the request, the item stays and nothing changes.
-spec fn is_stay(before: Session, changes: [Change], dropped: [Request], after: Session) -> Bool {
-  identical(after, before)
-    and dropped.is_empty()
-    and not satisfies(before.catalog, changes, before.position, before.position)
-    and not has_answer(before.catalog, changes, before.position)
-}
-
-// When only the current item satisfies the request along with the earlier ones, the item stays and
-// the request stands with the rest.
-spec fn is_only_fit(
-  before: Session,
-  changes: [Change],
-  dropped: [Request],
+  reason: Reason,
   after: Session,
 ) -> Bool {
   catalog = before.catalog
   from = before.position
+  earlier = before.requests
+  is_met = satisfies(catalog, changes, from, from)
 
-  is_added(before, changes, false, dropped, after)
-    and satisfies(catalog, changes, from, from)
-    and every other in 0..catalog.items.size {
-      not is_answer(catalog, before.requests, changes, from, other)
+  after.position == from and match reason {
+    :firm_and_met => firm and is_met and appends_request(before, changes, firm, earlier, after)
+    :unknown_value(_) | :no_item(_) | :not_together => {
+      not is_met and not has_answer(catalog, changes, from) and identical(after, before)
     }
+    :already_fits => {
+      is_met
+        and every other in 0..catalog.items.size {
+          not is_answer(catalog, earlier, changes, from, other)
+        }
+        and appends_request(before, changes, false, earlier, after)
+    }
+    :firm_in_the_way(named) => {
+      are_in_the_way(catalog, earlier, changes, from, named) and identical(after, before)
+    }
+  }
 }
 
+// Unless there's a reason to stay, the item moves.
 internal spec fn is_move(
   before: Session,
   changes: [Change],
@@ -135,7 +134,7 @@ internal spec fn is_move(
   kept = earlier.filter(request => meets(catalog, request, to))
 
   // The requests that the new item satisfies stand and the rest are reported, each in its order.
-  is_recorded(before, changes, firm, kept, after)
+  appends_request(before, changes, firm, kept, after)
     and dropped == earlier.filter(request => not meets(catalog, request, to))
     // The new item satisfies the requests that stand, and is preferred to the others that do.
     and is_answer(catalog, kept, changes, from, to)
@@ -155,44 +154,8 @@ spec fn tracks_seen(before: Session, step: Step, after: Session) -> Bool {
     }
 }
 
-// Whether any item at all, including the current one, satisfies a new request and every earlier
-// one. A buyer never loses a request while one does.
-spec fn can_keep_all(session: Session, changes: [Change]) -> Bool {
-  any position in 0..session.catalog.items.size {
-    satisfies(session.catalog, changes, session.position, position)
-      and honors(session.catalog, session.requests, position)
-  }
-}
-
-// A buyer is never told that they lost a request that their item satisfies, and never loses one
-// without being told. Each earlier request either stands or is reported, and not both.
-spec fn is_accounted_for(before: Session, dropped: [Request], after: Session) -> Bool {
-  every request in dropped { not meets(after.catalog, request, after.position) }
-    and every request in before.requests { after.requests.has(request) != dropped.has(request) }
-}
-
-// A buyer whose item satisfies what they just asked for will count on it, so it stands, whether or
-// not the item moved.
-spec fn is_remembered(before: Session, changes: [Change], firm: Bool, after: Session) -> Bool {
-  if not satisfies(before.catalog, changes, before.position, after.position) { return true }
-
-  after.requests.last() is some(last)
-    and not before.requests.has(last)
-    and last.changes == changes
-    and last.from == before.position
-    and last.is_firm == firm
-}
-
-// Whether an item that the buyer hadn't seen satisfies every request that stands after a step. A
-// buyer who avoids repeats is never sent back while one does.
-spec fn has_new_answer(before: Session, after: Session) -> Bool {
-  any position in 0..before.catalog.items.size {
-    not before.seen.has(position) and honors(before.catalog, after.requests, position)
-  }
-}
-
-// Whether asking for these changes may take a session from `before` to `after`, with this step.
-internal spec fn is_step(
+// The rule itself: the item either stays, with an explanation, or moves.
+spec fn follows_rule(
   before: Session,
   changes: [Change],
   firm: Bool,
@@ -204,23 +167,28 @@ internal spec fn is_step(
     and after.avoid_repeats == before.avoid_repeats
     and identical(step.item, after.catalog.items[after.position])
     and are_offers(after.catalog, step.offers, after.max_offers, after.requests, after.position)
-    and if not step.dropped.is_empty() { not can_keep_all(before, changes) }
-    and is_accounted_for(before, step.dropped, after)
-    and is_remembered(before, changes, firm, after)
     and tracks_seen(before, step, after)
-    and if before.avoid_repeats and step.is_repeat { not has_new_answer(before, after) }
-    and if step.explanation is some(why) { explains(before.catalog, changes, before.position, why) }
-    and (step.explanation?.reason is some(:firm_and_met))
-      == (firm and satisfies(before.catalog, changes, before.position, before.position))
-    and match step.explanation?.reason {
-      none => is_move(before, changes, firm, step.dropped, after)
-      some(:firm_and_met) => is_added(before, changes, firm, step.dropped, after)
-      some(:firm_in_the_way(named)) => {
-        identical(after, before)
-          and step.dropped.is_empty()
-          and are_in_the_way(before.catalog, before.requests, changes, before.position, named)
-      }
-      some(:already_fits) => is_only_fit(before, changes, step.dropped, after)
-      else => is_stay(before, changes, step.dropped, after)
+    // This reason to stay comes before every other answer.
+    and if firm and satisfies(before.catalog, changes, before.position, before.position) {
+      step.explanation?.reason is some(:firm_and_met)
     }
+    and if step.explanation is some(why) {
+      is_stay(before, changes, firm, why.reason, after)
+        and step.dropped.is_empty()
+        and explains(before.catalog, changes, before.position, why)
+    } else {
+      is_move(before, changes, firm, step.dropped, after)
+    }
+}
+
+// Whether asking for these changes may take a session from `before` to `after`, with this step.
+internal spec fn is_step(
+  before: Session,
+  changes: [Change],
+  firm: Bool,
+  step: Step,
+  after: Session,
+) -> Bool {
+  follows_rule(before, changes, firm, step, after)
+    and does_no_harm(before, changes, firm, step, after)
 }
