@@ -30,6 +30,9 @@ pub fn take_offer(edit session: Session, pick: Size, firm: Bool) -> Step? {
     is_answer(session.catalog, session.requests, offer.changes, session.position, to)
   }
 
+  // With that, none of the four reasons to stay applies. These steps save the prover a long search.
+  prove not satisfies(session.catalog, offer.changes, session.position, session.position)
+  prove is_clear(session, offer.changes)
   session.ask(offer.changes, firm)
 }
 

@@ -14,7 +14,7 @@ pub data Request {
   is_firm: Bool = false,
   // The same thing may be asked for more than once. A session never gives out this number twice, so
   // a withdrawal names just one of them, even after that one has ended.
-  repeat: Size = 0,
+  serial: Size = 0,
 }
 
 Request is Shown {
@@ -50,7 +50,7 @@ internal fn Request.new(
   changes: [Change],
   from: Size,
   is_firm: Bool,
-  repeat: Size,
+  serial: Size,
 ) -> Request fails RequestError {
   proved require from < catalog.items.size
   claim succeeds == is_askable(catalog, changes)
@@ -58,7 +58,7 @@ internal fn Request.new(
     result.changes == changes
       and result.from == from
       and result.is_firm == is_firm
-      and result.repeat == repeat
+      and result.serial == serial
       and is_request(catalog, result)
   }
 
@@ -75,7 +75,7 @@ internal fn Request.new(
   }
 
   text = "{describe(catalog, changes)} (from {catalog.items[from].id})"
-  Request { changes, from, text, is_firm, repeat }
+  Request { changes, from, text, is_firm, serial }
 }
 
 internal fn Request.is_met_by(self, catalog: Catalog, position: Size) -> Bool {
@@ -102,7 +102,7 @@ Explanation is Shown {
 }
 
 // Explains a request that no item satisfies.
-internal fn Request.explain(self, catalog: Catalog, others: [Size]) -> Explanation {
+internal fn Request.explain_no_fit(self, catalog: Catalog, others: [Size]) -> Explanation {
   proved require is_request(catalog, self) and are_in(catalog, others)
   proved require every to in 0..catalog.items.size { others.has(to) == (to != @from) }
   claim result.reason is :unknown_value(_) | :no_item(_) | :not_together

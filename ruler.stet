@@ -19,9 +19,9 @@ const farthest = 1_000_000_000_000
 const grains: i128 = 1 << 80
 
 // The grains that an attribute adds for a gap of 1, and for each unit between two numbers.
-type Part { whole: i128, per_unit: i128 }
+type Rate { whole: i128, per_unit: i128 }
 
-pub type Ruler { parts: List<Part> }
+pub type Ruler { rates: List<Rate> }
 
 pub fn Ruler.new(attributes: [Attribute], items: [Item]) -> Ruler {
   proved require every item in items { item.values.size == attributes.size }
@@ -29,12 +29,12 @@ pub fn Ruler.new(attributes: [Attribute], items: [Item]) -> Ruler {
 
   total_weight = attributes.sum(attribute => i128(attribute.weight.units))
   per_weight = share_of(farthest * grains, total_weight)
-  parts = List.filled_by(attributes.size, column => {
+  rates = List.filled_by(attributes.size, column => {
     whole = per_weight * attributes[column].weight.units
-    Part { whole, per_unit: share_of(whole, span_of(column, items)) }
+    Rate { whole, per_unit: share_of(whole, span_of(column, items)) }
   })
 
-  Ruler { parts }
+  Ruler { rates }
 }
 
 // Divides and rounds up. If there's nothing to share among, the share is 0.
@@ -61,18 +61,18 @@ pub fn Ruler.distance(self, a: Item, b: Item) -> Int {
   claim result == @rounded(a, b)
 
   var total: i128 = 0
-  for column, part in @parts {
+  for column, rate in @rates {
     invariant total == @total(a, b, column)
 
     prove 0 <= @total(a, b, column + 1) <= 1 << 121
     prove @total(a, b, column + 1) == total + @added(a, b, column)
-    total += part.between(a.values[column], b.values[column])
+    total += rate.between(a.values[column], b.values[column])
   }
 
   Int((total + grains / 2) / grains)
 }
 
-fn Part.between(self, a: Value, b: Value) -> i128 {
+fn Rate.between(self, a: Value, b: Value) -> i128 {
   proved require @can_measure(a, b)
 
   if a is :number(from) and b is :number(to) {

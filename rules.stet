@@ -98,10 +98,10 @@ internal spec fn is_request(catalog: Catalog, request: Request) -> Bool {
       == phrase(catalog, request.changes) + " (from " + catalog.items[request.from].id + ")"
 }
 
-// Whether no two requests have the same number, so that none are equal either.
+// Whether no two requests have the same serial number, so that none are equal either.
 internal spec fn are_distinct(requests: [Request]) -> Bool {
   every i, request in requests {
-    every j in 0..i { requests[j].repeat != request.repeat }
+    every j in 0..i { requests[j].serial != request.serial }
   }
 }
 

@@ -25,16 +25,17 @@ pub type Session {
   pub readonly avoid_repeats: Bool,
   // The position of every item that has been the current one.
   internal readonly seen: Set<Size>,
-  // The `repeat` of every request that has stood. The next is this list's size, which unlike a
-  // counter can't overflow.
-  issued: List<Size> = [],
+  // The serial number of every request that has stood. Only the size is ever read, as the next
+  // number. A counter would be smaller, but it can't be proved not to overflow, and this package
+  // must not panic.
+  serials: List<Size> = [],
 }
   claim @position < @catalog.items.size
   claim every request in @requests { is_request(@catalog, request) }
   claim honors(@catalog, @requests, @position)
   claim are_distinct(@requests)
   claim @seen.has(@position)
-  claim every request in @requests { request.repeat < @issued.size }
+  claim every request in @requests { request.serial < @serials.size }
 
   // A buyer never loses a firm request, unless they withdraw it.
   claim every pub method except [withdraw] {
@@ -54,12 +55,12 @@ pub type Session {
   }
 
 spec fn Session.has_ended(self, request: Request) -> Bool {
-  request.repeat < @issued.size and not @requests.has(request)
+  request.serial < @serials.size and not @requests.has(request)
 }
 
-// Whether this is a new request, with the next number.
+// Whether this is a new request, with the next serial number.
 spec fn Session.is_next(self, request: Request) -> Bool {
-  is_request(@catalog, request) and request.repeat == @issued.size
+  is_request(@catalog, request) and request.serial == @serials.size
 }
 
 pub data Step {
@@ -146,7 +147,7 @@ pub fn Session.ask(edit self, changes: [Change], firm: Bool = false) -> Step fai
     identical(self, old self)
   }
 
-  latest = Request.new(@catalog, changes, @position, firm, repeat: @issued.size)
+  latest = Request.new(@catalog, changes, @position, firm, serial: @serials.size)
   is_met = latest.is_met_by(@catalog, @position)
 
   // The four reasons to stay come first, in the order that README.md gives them.
@@ -156,7 +157,7 @@ pub fn Session.ask(edit self, changes: [Change], firm: Bool = false) -> Step fai
 
   sifting = sift(@catalog, @others(), @requests, latest)
   if not is_met and sifting.candidates.is_empty() {
-    return @stay(latest.explain(@catalog, @others()))
+    return @stay(latest.explain_no_fit(@catalog, @others()))
   }
 
   // The current item honors every earlier request, so if it satisfies this one, none has to go.
@@ -214,7 +215,7 @@ fn Session.record(edit self, request: Request) {
   proved require @is_next(request) and meets(@catalog, request, @position)
 
   @requests.push(request)
-  @issued.push(request.repeat)
+  @serials.push(request.serial)
 }
 
 // Picks where to move. The requests to keep are settled before this, so that avoiding a repeat
@@ -287,24 +288,27 @@ pub fn Session.remaining(self) -> List<Size> {
   remaining
 }
 
-// Removes some of the requests, by their numbers, since comparing each with each would be slow.
+// Removes some of the requests, by serial number, since comparing each with each would be slow.
 fn remove_all(edit requests: List<Request>, unwanted: [Request]) {
   proved require are_distinct(requests) and every request in unwanted { requests.has(request) }
   claim terminates
   claim requests == (old requests).filter(request => not unwanted.has(request))
   claim are_distinct(requests)
 
-  var numbers = BitSet.new()
+  var unwanted_serials = BitSet.new()
   for at, request in unwanted {
-    invariant every number: Size {
-      numbers.has(number) == any i in 0..at { unwanted[i].repeat == number }
+    invariant every serial: Size {
+      unwanted_serials.has(serial) == any i in 0..at { unwanted[i].serial == serial }
     }
 
-    numbers.add(request.repeat)
+    unwanted_serials.add(request.serial)
   }
 
-  prove every request in requests { numbers.has(request.repeat) == unwanted.has(request) }
-  requests.retain(request => not numbers.has(request.repeat))
+  prove every request in requests {
+    unwanted_serials.has(request.serial) == unwanted.has(request)
+  }
+
+  requests.retain(request => not unwanted_serials.has(request.serial))
 }
 
 // Returns the position of every item but the current one.

@@ -3,9 +3,9 @@ part of ruler
 
 // Whether this is the ruler for these attributes and items.
 internal spec fn Ruler.is_for(self, attributes: [Attribute], items: [Item]) -> Bool {
-  @parts.size == attributes.size and every column, part in @parts {
-    part.whole == per_weight_of(attributes) * attributes[column].weight.units
-      and part.per_unit == rounded_up(part.whole, range_of(items, column))
+  @rates.size == attributes.size and every column, rate in @rates {
+    rate.whole == per_weight_of(attributes) * attributes[column].weight.units
+      and rate.per_unit == rounded_up(rate.whole, range_of(items, column))
   }
 }
 
@@ -22,14 +22,14 @@ spec fn rounded_up(whole: Int, count: Int) -> Int {
 
 // The grains that one attribute adds.
 spec fn Ruler.added(self, a: Item, b: Item, column: Int) -> Int {
-  part = @parts.get(column) else return 0
+  rate = @rates.get(column) else return 0
   x = value_in(a, column)
   y = value_in(b, column)
   if x is :number(from) and y is :number(to) {
-    return min(part.per_unit * (to.units - from.units).abs(), part.whole)
+    return min(rate.per_unit * (to.units - from.units).abs(), rate.whole)
   }
 
-  if x is :label(_) and x == y { 0 } else { part.whole }
+  if x is :label(_) and x == y { 0 } else { rate.whole }
 }
 
 // The grains that the first `count` attributes add.
@@ -39,13 +39,13 @@ internal spec fn Ruler.total(self, a: Item, b: Item, count: Int) -> Int {
 
 // Whether every number on the way to these items' distance fits in an i128.
 internal spec fn Ruler.can_measure(self, a: Item, b: Item) -> Bool {
-  a.values.size == @parts.size
-    and b.values.size == @parts.size
-    and every column, part in @parts { part.can_measure(a.values[column], b.values[column]) }
-    and every count in 0..=@parts.size { 0 <= @total(a, b, count) <= 1 << 121 }
+  a.values.size == @rates.size
+    and b.values.size == @rates.size
+    and every column, rate in @rates { rate.can_measure(a.values[column], b.values[column]) }
+    and every count in 0..=@rates.size { 0 <= @total(a, b, count) <= 1 << 121 }
 }
 
-spec fn Part.can_measure(self, a: Value, b: Value) -> Bool {
+spec fn Rate.can_measure(self, a: Value, b: Value) -> Bool {
   if a is :number(from) and b is :number(to) {
     0 <= @per_unit * (to.units - from.units).abs() <= 1 << 122
   } else {
@@ -93,7 +93,7 @@ proof fn one_column(
   claim 0 <= exact <= added <= exact + (1 << 65)
   claim added <= per_weight_of(attributes) * attributes[column].weight.units
   claim if attributes.size <= 1 << 56 {
-    ruler.parts[column].can_measure(value_in(items[a], column), value_in(items[b], column))
+    ruler.rates[column].can_measure(value_in(items[a], column), value_in(items[b], column))
   }
 
   prove attributes[column].weight.units <= weight_of(attributes)
@@ -140,8 +140,8 @@ internal proof fn Ruler.measures(self, attributes: [Attribute], items: [Item], a
   claim @can_measure(items[a], items[b])
 
   first_columns(self, attributes, items, a, b, attributes.size)
-  prove every column, part in @parts {
-    part.can_measure(items[a].values[column], items[b].values[column])
+  prove every column, rate in @rates {
+    rate.can_measure(items[a].values[column], items[b].values[column])
   } by {
     one_column(self, attributes, items, a, b, column)
   }
@@ -155,7 +155,7 @@ internal proof fn Ruler.measures(self, attributes: [Attribute], items: [Item], a
 }
 
 internal spec fn Ruler.rounded(self, a: Item, b: Item) -> Int {
-  (@total(a, b, @parts.size) + grains / 2) / grains
+  (@total(a, b, @rates.size) + grains / 2) / grains
 }
 
 // No attribute adds more for the nearer item, so neither does their sum.
