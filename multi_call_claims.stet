@@ -1,4 +1,6 @@
-// This file is only here for its proofs, and the package's users can't import it.
+// The promises that span several calls, each claimed of a function that makes those calls: an offer
+// can be taken, and withdrawing the firm requests in the way clears it. This file is only here for
+// its proofs, and the package's users can't import it.
 import ./change { Change }
 import ./request { Request }
 import ./rules {
