@@ -155,18 +155,20 @@ pub fn Session.ask(edit self, changes: [Change], firm: Bool = false) -> Step fai
     return @record_and_stay(latest, latest.explain_firm_and_met(@catalog))
   }
 
-  sifting = sift(@catalog, @others(), @requests, latest)
-  if not is_met and sifting.candidates.is_empty() {
+  candidates = narrow(@catalog, @others(), changes, @position)
+  if not is_met and candidates.is_empty() {
     return @stay(latest.explain_no_fit(@catalog, @others()))
   }
 
+  sifting = sift(@catalog, candidates, @requests, latest)
+
   // The current item honors every earlier request, so if it satisfies this one, none has to go.
   if is_met and not sifting.keeps_all() {
-    return @record_and_stay(latest, latest.explain_already_fits(@catalog, sifting.candidates))
+    return @record_and_stay(latest, latest.explain_already_fits(@catalog, candidates))
   }
 
   if not sifting.in_the_way.is_empty() {
-    return @stay(latest.explain_in_the_way(@catalog, sifting.in_the_way, sifting.candidates))
+    return @stay(latest.explain_in_the_way(@catalog, sifting.in_the_way, candidates))
   }
 
   @move(latest, sifting)
@@ -179,6 +181,10 @@ fn Session.move(edit self, latest: Request, take sifting: Sifting) -> Step {
   proved require sifting.allows_move(@catalog, @requests, latest)
   claim result.explanation is none
     and is_step(old self, latest.changes, latest.is_firm, result, self)
+
+  // So a request that has ended doesn't come back.
+  claim every request in @requests { request == latest or (old @requests).has(request) }
+  claim @serials.size > old @serials.size
 
   next = @choose(sifting.answers)
   spec earlier = @requests

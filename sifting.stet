@@ -11,8 +11,6 @@ import ./rules {
 
 // Each list of requests is oldest first.
 internal data Sifting {
-  // The other items that satisfy the latest request.
-  candidates: List<Size>,
   // The firm requests that would have to go. If there are any, or no candidates, there can't be a
   // move, and the fields below are empty.
   in_the_way: List<Request> = [],
@@ -63,12 +61,15 @@ spec fn is_fair_move(
     }
 }
 
-// `others` is every item but the one where the latest request was made.
-internal fn sift(catalog: Catalog, others: [Size], earlier: [Request], latest: Request) -> Sifting {
-  proved require is_request(catalog, latest) and are_in(catalog, others)
-  proved require every to in 0..catalog.items.size { others.has(to) == (to != latest.from) }
+// The candidates are the other items that satisfy the latest request, which only the claims use.
+internal fn sift(
+  catalog: Catalog,
+  candidates: [Size],
+  earlier: [Request],
+  latest: Request,
+) -> Sifting {
+  proved require is_request(catalog, latest) and are_candidates(catalog, latest, candidates)
   proved require every request in earlier { is_request(catalog, request) }
-  claim are_candidates(catalog, latest, result.candidates)
   claim every request in result.in_the_way { earlier.has(request) }
 
   claim if result.keeps_all() {
@@ -80,7 +81,7 @@ internal fn sift(catalog: Catalog, others: [Size], earlier: [Request], latest: R
   }
 
   // A request may only be dropped or blamed if the current item can't keep it either.
-  claim if not result.candidates.is_empty() and not meets(catalog, latest, latest.from) {
+  claim if not candidates.is_empty() and not meets(catalog, latest, latest.from) {
     if result.in_the_way.is_empty() {
       result.allows_move(catalog, earlier, latest)
     } else {
@@ -88,8 +89,7 @@ internal fn sift(catalog: Catalog, others: [Size], earlier: [Request], latest: R
     }
   }
 
-  candidates = narrow(catalog, others, latest.changes, latest.from)
-  if candidates.is_empty() { return Sifting { candidates } }
+  if candidates.is_empty() { return Sifting {} }
 
   // The firm requests go first. Unless one is in the way, every candidate that's left satisfies
   // them all, so only ordinary ones are dropped.
@@ -97,12 +97,12 @@ internal fn sift(catalog: Catalog, others: [Size], earlier: [Request], latest: R
   (in_the_way, allowed) = honor_newest(catalog, candidates, firm)
   if not in_the_way.is_empty() {
     proof blame_is_fair(catalog, earlier, latest, candidates, in_the_way, allowed, allowed[0])
-    return Sifting { candidates, in_the_way }
+    return Sifting { in_the_way }
   }
 
   (dropped, answers) = honor_newest(catalog, allowed, earlier)
   proof sifting_is_fair(catalog, earlier, latest, allowed, dropped, answers)
-  Sifting { candidates, dropped, answers }
+  Sifting { dropped, answers }
 }
 
 // Works back from the newest request, and keeps each one that some candidate satisfies along with
