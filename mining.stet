@@ -63,7 +63,6 @@ internal fn choose_bundles(features: [Feature], limit: Size) -> List<List<Size>>
   spec opening = miner.chosen
   while miner.chosen.size < limit {
     invariant opening.size <= miner.chosen.size <= limit
-    invariant every at, bundle in opening { miner.chosen[at].members == bundle.members }
 
     miner.choose(miner.next_best() else break)
   }

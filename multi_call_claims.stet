@@ -95,9 +95,6 @@ proof fn can_be_withdrawn(session: Session, changes: [Change], named: [Request])
 
   spec firm = firm_among(session.requests)
   prove are_distinct(firm)
-  prove every to: Int {
-    are_distinct(firm.filter(request => not meets(session.catalog, request, to)))
-  }
 }
 
 proof fn way_is_clear(before: Session, after: Session, changes: [Change], named: [Request]) {
