@@ -60,9 +60,8 @@ internal fn choose_bundles(features: [Feature], limit: Size) -> List<List<Size>>
   miner.choose(first)
   if second is some(bundle) { miner.choose(bundle) }
 
-  spec opening = miner.chosen
-  while miner.chosen.size < limit {
-    invariant opening.size <= miner.chosen.size <= limit
+  for count in miner.chosen.size..limit {
+    invariant miner.chosen.size == count
 
     miner.choose(miner.next_best() else break)
   }
